@@ -1,0 +1,60 @@
+// How a glass's note depends on the water in it.
+import ./pitch { Note }
+
+// `highest` is the pitch of the empty glass, and filling it with `capacity` drops lowers that by
+// `span` cents. The span is limited so that every drop counts, and no drop jumps over a note.
+pub data Glass { highest: Int, span: Int, capacity: Int }
+  where 6000 <= highest <= 10000 and 1 <= capacity <= 500 and capacity <= span <= 6 * capacity
+
+pub fn Glass.lowest(self) -> Int { @highest - @span }
+
+// As in a real glass, water near the rim lowers the note more than water at the bottom does.
+pub fn Glass.pitch_with(self, drops: Int) -> Int {
+  require 0 <= drops <= @capacity
+  claim @lowest() <= result <= @highest
+  claim if drops == 0 { result == @highest }
+  claim if drops == @capacity { result == @lowest() }
+
+  @highest - drops - (@span - @capacity) * drops * drops / (@capacity * @capacity)
+}
+
+pub proof fn water_lowers_the_note(glass: Glass, less: Int, more: Int) {
+  require 0 <= less < more <= glass.capacity
+  claim glass.pitch_with(more) < glass.pitch_with(less)
+}
+
+proof fn one_drop_is_a_small_step(glass: Glass, drops: Int) {
+  require 0 <= drops < glass.capacity
+  claim glass.pitch_with(drops) - glass.pitch_with(drops + 1) <= 12
+
+  bend = glass.span - glass.capacity
+  square = glass.capacity * glass.capacity
+  prove bend * (2 * drops + 1) <= 5 * glass.capacity * (2 * drops + 1) <= 10 * square
+  quotients_are_close(bend * drops * drops, bend * (drops + 1) * (drops + 1), square)
+}
+
+proof fn quotients_are_close(less: Int, more: Int, divisor: Int) {
+  require divisor > 0 and 0 <= less and 0 <= more <= less + 10 * divisor
+  claim more / divisor <= less / divisor + 10
+}
+
+pub fn Glass.reaches(self, note: Note) -> Bool { @lowest() <= pitch.of(note) <= @highest }
+
+// The number of drops that brings the glass closest to a note.
+pub fn Glass.fill_line(self, note: Note) -> Int {
+  claim 0 <= result <= @capacity
+  claim if @reaches(note) { (@pitch_with(result) - note * 100).abs() <= 6 }
+
+  wanted = pitch.of(note)
+  var under = 0, over = @capacity
+  while over - under > 1 {
+    invariant 0 <= under < over <= @capacity
+    invariant if @reaches(note) { @pitch_with(over) <= wanted <= @pitch_with(under) }
+
+    middle = (under + over) / 2
+    if @pitch_with(middle) >= wanted { under = middle } else { over = middle }
+  }
+
+  proof one_drop_is_a_small_step(self, under)
+  if @pitch_with(under) - wanted <= wanted - @pitch_with(over) { under } else { over }
+}
