@@ -1,0 +1,82 @@
+// Tunes, and the way that they're written down, as in "C C G G A A G-".
+import ./pitch { Note }
+
+pub const max_steps = 200
+
+// A step's length is counted in half beats.
+pub data Step { note: Note, halves: Int, syllable: Text = "" }
+pub data Tune { title: Text, steps: List<Step> }
+
+pub type Misprint = blank | too_long | not_a_note(word: Text)
+
+// `lyrics` has a syllable for each note, with spaces between them.
+pub fn parse(title: Str, notes: Str, lyrics: Str = "") -> Tune {
+  syllables = lyrics.words().list()
+  var steps = List<Step>()
+  for word in notes.replace("|", " ").replace(",", " ").words() {
+    if steps.size == max_steps { fail Misprint.too_long }
+    step = parse_step(word) else fail Misprint.not_a_note(word)
+    steps.push(Step { ..step, syllable: syllables.get(steps.size) else "" })
+  }
+
+  if steps.is_empty() { fail Misprint.blank }
+  Tune { title, steps }
+}
+
+// Reads a letter, and then perhaps a sharp or a flat, an octave and a length.
+fn parse_step(word: Str) -> Step? {
+  // A phone's keyboard turns two hyphens into a dash.
+  text = word.replace("♯", "#").replace("♭", "b").replace("—", "--").lower_ascii()
+  var semitone = try semitone_of(try text.bytes.first())
+  var octave = 5, at = 1
+  if text.bytes.get(at) is some('#' | 'b') {
+    semitone += if text[at] == '#' { 1 } else { -1 }
+    at += 1
+  }
+
+  if text.bytes.get(at) is some('2'..='7') {
+    octave = Int(text[at] - '0')
+    at += 1
+  }
+
+  Step { note: (octave + 1) * 12 + semitone, halves: try parse_length(text.bytes[at..]) }
+}
+
+table semitone_of(letter: u8) -> Int? {
+  'c'  => 0
+  'd'  => 2
+  'e'  => 4
+  'f'  => 5
+  'g'  => 7
+  'a'  => 9
+  'b'  => 11
+  else => none
+}
+
+fn parse_length(marks: [u8]) -> Int? {
+  if marks == "/" { return 1 }
+  if marks == "." { return 3 }
+  if marks.size <= 7 and marks.all(mark => mark == '-') { 2 + 2 * marks.size } else { none }
+}
+
+// Each different note once, with those that are played most often first.
+pub fn Tune.notes(self) -> List<Note> {
+  claim every step in @steps { result.has(step.note) }
+
+  var notes = List<Note>()
+  for step in @steps {
+    if not notes.has(step.note) { notes.push(step.note) }
+  }
+
+  notes.sorted_by(note => -@steps.count(step => step.note == note))
+}
+
+// It's none if a note would fall off the end of the scale.
+pub fn Tune.transposed(self, semitones: Int) -> Tune? {
+  var steps = List<Step>()
+  for step in @steps {
+    steps.push(Step { ..step, note: try Note.of(step.note + semitones) })
+  }
+
+  Tune { title: @title, steps }
+}
