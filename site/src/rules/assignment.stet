@@ -21,10 +21,12 @@ spec fn begins_with(places: [Int], chosen: [Int]) -> Bool {
   chosen.size <= places.size and every i in 0..chosen.size { places[i] == chosen[i] }
 }
 
+pub fn fill_lines(glasses: [Glass], notes: [Note], places: [Int]) -> List<Int> {
+  List.filled_by(places.size, i => glasses[places[i]].fill_line(notes[i]))
+}
+
 pub fn drops_needed(glasses: [Glass], notes: [Note], places: [Int]) -> Int {
-  var drops = 0
-  for i, place in places { drops += glasses[place].fill_line(notes[i]) }
-  drops
+  fill_lines(glasses, notes, places).sum()
 }
 
 // Finds an assignment if there is one. There's only one jug, so it picks one that takes the least

@@ -1,8 +1,4 @@
-// Each drop lowers this glass by one cent, so its fill lines are easy to work out.
-fn plain_glass(lowest: Int, highest: Int) -> Glass {
-  span = (highest - lowest) * 100
-  Glass { highest: highest * 100, span, capacity: span }
-}
+import ./helpers { plain_glass }
 
 test "a note gives up its cheapest glass to one that has no other" {
   glasses = [plain_glass(68, 72), plain_glass(71, 75)]

@@ -1,0 +1,38 @@
+import ./helpers { plain_glass }
+
+fn two_glasses() -> List<Glass> { [plain_glass(68, 72), plain_glass(75, 79)] }
+
+test "each note gets a glass and a line" {
+  plan = Plan(two_glasses(), [77, 71])
+  expect plan.part_for(77) == Part { note: 77, place: 1, line: 200 }
+  expect plan.part_at(0) == Part { note: 71, place: 0, line: 100 }
+  expect plan.drops == 300 and plan.trouble(two_glasses()) is none
+}
+
+test "a note that's out of reach is left out, and the rest are still planned" {
+  plan = Plan(two_glasses(), [73, 71, 77])
+  expect plan.parts.map(part => part.place) == [0, 1]
+  expect plan.trouble(two_glasses()) == Trouble.out_of_reach([73])
+}
+
+test "when two notes need one glass, the earlier one gets it" {
+  plan = Plan(two_glasses(), [70, 71])
+  expect plan.parts == [Part { note: 70, place: 0, line: 200 }]
+  expect plan.trouble(two_glasses()) == Trouble.too_few_glasses([71])
+}
+
+test "a plan may take every drop, but no more" {
+  glasses = [plain_glass(67, 72), Glass { highest: 7950, span: 400, capacity: 400 }]
+  expect Plan(glasses, [67, 77]).drops == 750
+  expect Plan(glasses, [67, 77]).trouble(glasses) is none
+  expect Plan(glasses, [67, 76]).trouble(glasses) == Trouble.too_little_water
+}
+
+test "the nearest key needs both the glasses and the water" {
+  fifth = tune.parse("", "G4 D")
+
+  // One semitone up, the glasses reach both notes, but that takes 800 drops.
+  expect nearest_shift(two_glasses(), fifth, 0) == 2
+  expect nearest_shift(two_glasses(), fifth, 9) == 5
+  expect nearest_shift(two_glasses(), tune.parse("", "C D E"), 0) is none
+}
