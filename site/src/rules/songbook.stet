@@ -25,7 +25,7 @@ pub const songs: List<Tune> = [
   ),
   song(
     "Amazing Grace",
-    "G4 | C- E/ C/ | E- D | C- A4 | G4- G4 | C- E/ C/ | E- D | G---",
+    "A4 | D- F#/ D/ | F#- E | D- B4 | A4- A4 | D- F#/ D/ | F#- E | A---",
     "A- ma- zing – grace, how sweet the sound, that saved a – wretch like me.",
   ),
   song(
@@ -41,7 +41,7 @@ pub const songs: List<Tune> = [
   ),
   song(
     "Greensleeves",
-    "D | F- G | A. Bb/ A | G- E | C. D/ E | F- D | D. C#/ D | E- C# | A4--",
+    "D | F- G | A. B/ A | G- E | C. D/ E | F- D | D. C/ D | E- C | A4--",
     "A- las, my love, – you do me wrong, – to cast me off – dis- cour- teous- ly.",
   ),
 ]

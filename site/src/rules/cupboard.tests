@@ -1,0 +1,26 @@
+import ./plan { Plan }
+import ./songbook { songs }
+import ./water
+
+test "every song can be played on the first table, in its own key" {
+  glasses = glasses_of(0)
+  expect songs
+      .filter(song => Plan(glasses, song.notes()).trouble(glasses) is not none)
+      .map(song => song.title)
+    == []
+}
+
+test "every song can be played on every table, in some key" {
+  set_time_limit(120s)
+  for setting in 0..settings {
+    for song in songs {
+      expect plan.nearest_shift(glasses_of(setting), song, 0) is not none
+    }
+  }
+}
+
+test "the jug fills no more than half of any table" {
+  for setting in 0..settings {
+    expect glasses_of(setting).sum(glass => glass.capacity) >= 2 * water.total_drops
+  }
+}
