@@ -35,6 +35,17 @@
     margin: 0.7rem auto;
   }
 
+  > footer {
+    z-index: 1;
+    display: grid;
+    grid-template-columns: 13rem 1fr 13rem;
+    align-items: center;
+    gap: 1rem;
+    width: min(100% - 2rem, 76rem);
+    margin: 0 auto;
+    padding: 0.8rem 0 max(0.8rem, 30vh - 15rem);
+  }
+
   h1 {
     margin: 0 auto 0 0;
     font: italic 400 clamp(1.35rem, 3vw, 1.9rem) var(--serif);

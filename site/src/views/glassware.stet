@@ -18,6 +18,11 @@ pub view Gradients() {
       <stop offset="0.5" stop-color="#5aa9dc" stop-opacity="0.42"/>
       <stop offset="1" stop-color="#a5dcfa" stop-opacity="0.58"/>
     </linearGradient>
+    <linearGradient id="skin" x2="0" y2="1">
+      <stop offset="0" stop-color="#c58c68" stop-opacity="0"/>
+      <stop offset="0.55" stop-color="#d39c78"/>
+      <stop offset="1" stop-color="#e2a888"/>
+    </linearGradient>
   </svg>
 }
 

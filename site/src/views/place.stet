@@ -3,7 +3,8 @@ import ../rules/cupboard { Piece }
 import ../rules/pitch
 import ../rules/water { total_drops }
 import ../state/dinner
-import ./glassware { Jug, Shadow, StillWater, Wineglass }
+import ./glassware { Jug, Shadow, StillWater }
+import ./instrument { Instrument }
 
 pub view Table() {
   <section class="table" aria-label="The table">
@@ -23,12 +24,7 @@ view Place(place: Int, piece: Piece) {
     aria-label={piece.label}
     style.--hue="{piece.hue}"
   >
-    <svg viewBox="-65 -260 130 284">
-      <Shadow/>
-      <Wineglass shape={piece.shape}>
-        <StillWater shape={piece.shape} drops={@drops} capacity={piece.capacity}/>
-      </Wineglass>
-    </svg>
+    <Instrument place={place} piece={piece}/>
     <div class="place-card">
       <span class="seal">"{place + 1}"</span>
       <strong>{pitch.name(pitch.nearest_note(dinner.water.pitch_at(place)))}</strong>

@@ -1,0 +1,70 @@
+import test_tabs { css, open_tab, wait }
+import ./helpers { advice, circle_goblet, glow, hold_key, on_glass }
+
+with test_tabs
+
+test "circling a rim makes it ring, and it rings on while another is started" {
+  set_time_limit(120s)
+  tab = open_tab("/")
+  circle_goblet(tab, 1.0, 3)
+  expect glow(tab, 2) > 0.85 and glow(tab, 3) == 0.0
+  expect advice(tab) == "That’s it. Keep it steady."
+  expect tab.attribute(css(".finger"), "transform") == "translate(52.0 -170.0)"
+  tab.pointer_up()
+  hold_key(tab, "3", 1s)
+  expect 0.4 < glow(tab, 2) < 0.6 and glow(tab, 3) > 0.6
+  wait(10s)
+  expect tab.count(css(".ringing, .finger")) == 0
+}
+
+test "circling too fast or too slowly gets advice and no tone" {
+  set_time_limit(120s)
+  (speed, words) = each(
+    (5.0, "Gently! About one circle a second."),
+    (0.2, "A little faster: about one circle a second."),
+  )
+  tab = open_tab("/")
+  circle_goblet(tab, speed, 2)
+  expect advice(tab) == words and glow(tab, 2) < 0.05
+}
+
+test "a finger dries and squeaks, and wetting it takes nothing from the jug" {
+  tab = open_tab("/")
+  tab.set_frame_rate(10)
+  tally = tab.texts(css(".tally"))
+  tab.key_down("1")
+  wait(35s)
+  expect tab.count(css(".squeak")) == 1
+  expect advice(tab) == "Your finger is drying. Dip it in the bowl."
+  if each(true, false) { tab.click("Wet your finger") } else { tab.press("0") }
+  wait(1s)
+  expect tab.count(css(".squeak")) == 0 and glow(tab, 1) > 0.7
+  expect tab.texts(css(".tally")) == tally
+}
+
+test "several fingers play at once, and each is lifted by itself" {
+  tab = open_tab("/")
+  tab.finger_down(on_glass(1, ".instrument"), 40, -210, finger: 1)
+  tab.finger_down(on_glass(2, ".instrument"), 40, -170, finger: 2)
+  tab.key_down("9")
+  expect tab.count(css(".finger")) == 3
+  tab.finger_up(finger: 1)
+  expect tab.count(css(".finger")) == 2 and tab.count(on_glass(1, ".finger")) == 0
+  tab.cancel_touch()
+  expect tab.count(css(".finger")) == 1 and tab.count(on_glass(9, ".finger")) == 1
+}
+
+test "a key that's held as the player leaves the tab doesn't stick" {
+  tab = open_tab("/")
+  tab.key_down("4")
+  tab.hide()
+  tab.show()
+  expect tab.count(css(".finger")) == 0
+}
+
+test "the browser's own shortcuts don't play" {
+  tab = open_tab("/")
+  tab.key_down("ctrl")
+  tab.key_down("4")
+  expect tab.count(css(".finger")) == 0
+}

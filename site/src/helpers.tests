@@ -1,0 +1,33 @@
+import math { tau }
+import test_tabs { BrowserTab, css, wait }
+
+// Glasses are numbered from 1 here, as they are on the page.
+pub fn on_glass(number: Int, selector: Str) -> Text { css("#glass-{number} {selector}") }
+
+pub fn advice(tab: BrowserTab) -> Text { tab.texts(css(".advice")).join("") }
+
+// How brightly a glass is drawn as ringing, from 0 to 1.
+pub fn glow(tab: BrowserTab, number: Int) -> F64 {
+  if tab.count(on_glass(number, ".ringing")) == 0 { return 0.0 }
+  number_in(tab, on_glass(number, ".ringing"), "opacity")
+}
+
+pub fn number_in(tab: BrowserTab, target: Str, attribute: Str) -> F64 {
+  tab.attribute(target, attribute)?.to_float() else panic("there's no such number")
+}
+
+pub fn hold_key(tab: BrowserTab, key: Str, time: Duration) {
+  tab.key_down(key)
+  wait(time)
+  tab.key_up(key)
+}
+
+// Presses on the amber goblet's rim, which is 170 above the table, and circles it without lifting.
+pub fn circle_goblet(tab: BrowserTab, turns_a_second: F64, seconds: Int) {
+  for step in 0..=seconds * 25 {
+    angle = tau * turns_a_second * F64(step) / 25.0
+    tab.point_at(on_glass(2, ".instrument"), 45.0 * angle.cos(), 30.0 * angle.sin() - 170.0)
+    if step == 0 { tab.pointer_down() }
+    wait(40ms)
+  }
+}

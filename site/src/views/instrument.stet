@@ -1,0 +1,90 @@
+// A glass that can be played, with the finger on it and the light that it gives off as it sings.
+import math { tau }
+import ../rules/cupboard { Piece }
+import ../rules/shape { Ring }
+import ../state/dinner
+import ../state/playing
+import ./glassware { Circle, Shadow, StillWater, Wineglass }
+import ./outline { flattening }
+
+// These are the viewBox's.
+const width = 130.0
+const headroom = 260.0
+
+pub view Instrument(place: Int, piece: Piece) {
+  live drops = dinner.water.levels[place]
+  live tone = playing.rims.voices[place].tone
+  live rim = piece.shape.top()
+
+  fn touch(event: PointerEvent) {
+    (x, y) = from_middle(@rim, event)
+    if event.button == 0 { playing.touch(event.id, place, x, y) }
+  }
+
+  fn slide(event: PointerEvent) {
+    (x, y) = from_middle(@rim, event)
+    playing.slide(event.id, place, x, y)
+  }
+
+  <svg
+    class="instrument"
+    viewBox="-65 -260 130 284"
+    role="img"
+    aria-label="Circle the rim, or hold the {place + 1} key"
+    on.pointerdown={touch(event)}
+    on.pointermove={slide(event)}
+    on.pointerup={playing.lift(:pointer(event.id))}
+    on.pointercancel={playing.lift(:pointer(event.id))}
+    on.contextmenu={event.prevent_default()}
+  >
+    <Shadow/>
+    <Wineglass shape={piece.shape}>
+      <StillWater shape={piece.shape} drops={@drops} capacity={piece.capacity}/>
+    </Wineglass>
+    if @tone > 0.0 {
+      <g class="ringing" opacity={@tone.to_fixed(2)}><Ringing piece={piece} drops={@drops}/></g>
+    }
+    if playing.rims.finger_at(place) is some(finger) {
+      <Fingertip rim={@rim} angle={finger.stroke.angle} squeak={playing.rims.voices[place].squeak}/>
+    }
+  </svg>
+}
+
+// Where the pointer is, in the picture's units, measured from the middle of the rim.
+fn from_middle(rim: Ring, event: PointerEvent) -> (F64, F64) {
+  scale = width / event.width
+  (event.x * scale - width / 2.0, event.y * scale - headroom + rim.height)
+}
+
+view Ringing(piece: Piece, drops: Int) {
+  <path class="glow" d={outline.bowl(piece.shape, 1.0)}/>
+  <Circle class="bright-rim" ring={piece.shape.top()}/>
+  <g class="waves">
+    for _ in 0..3 { <Circle ring={piece.shape.top()}/> }
+  </g>
+  if drops > 0 {
+    surface = piece.shape.ring(piece.shape.surface_at(drops, piece.capacity))
+    <g class="ripples">
+      for _ in 0..3 { <Circle ring={surface}/> }
+    </g>
+  }
+}
+
+view Fingertip(rim: Ring, angle: F64, squeak: F64) {
+  live x = rim.radius * (angle * tau).cos()
+  live y = rim.radius * flattening * (angle * tau).sin() - rim.height
+
+  <g class="finger" transform="translate({@x.to_fixed(1)} {@y.to_fixed(1)})">
+    <g transform="rotate(24)">
+      <path fill="url(#skin)" d="M -11 -70 L -9 -8 C -9 6 9 6 9 -8 L 12 -70 Z"/>
+      <path class="nail" d="M -5.5 -18 Q 0 -23 5.5 -18 V -7 C 5.5 1 -5.5 1 -5.5 -7 Z"/>
+    </g>
+    if squeak > 0.0 {
+      <path
+        class="squeak"
+        opacity={squeak.sqrt()}
+        d="M -14 -6 l -7 -1 l 1 -6 l -8 -1 l 1 -6 M 16 0 l 6 -4 l 3 5 l 6 -5 l 3 4"
+      />
+    }
+  </g>
+}
