@@ -1,17 +1,26 @@
 // A table of wineglasses, to tune with water and play with a wet finger.
+import icons { Icon }
+import ./sound/speaker { Speaker }
+import ./sound/web_speaker { WebSpeaker }
 import ./state/playing
 import ./views/advice { Advice }
 import ./views/finger_bowl { FingerBowl }
 import ./views/place { Table }
 
+with Speaker = WebSpeaker {}
+
 view Page() {
   <main
     class="room dark"
+    // A mouse may start the sound as it's pressed, but a finger only as it's lifted.
+    on.pointerdown={Speaker.wake()}
+    on.pointerup={Speaker.wake()}
     on.keydown={press_key(event)}
     on.keyup={playing.lift(:keyboard(event.code))}
   >
     <header>
       <h1>"A Table of Glasses"</h1>
+      <SoundButton/>
     </header>
     <Table/>
     <footer>
@@ -30,8 +39,23 @@ view Page() {
   </main>
 }
 
+view SoundButton() {
+  var is_muted = false
+
+  fn toggle() {
+    @is_muted = not @is_muted
+    Speaker.wake()
+    Speaker.set_muted(@is_muted)
+  }
+
+  <button class="ghost icon" aria-label="Mute" aria-pressed={@is_muted} on.click={toggle()}>
+    <Icon name={if @is_muted { icons.volume_x } else { icons.volume_2 }}/>
+  </button>
+}
+
 // This goes by where a key is, since some layouts need Shift for their digits.
 fn press_key(event: KeyEvent) {
+  Speaker.wake()
   if event.repeat or event.ctrl or event.alt or event.meta { return }
   digit = event.code.strip_prefix("Digit") else event.code.strip_prefix("Numpad") else return
   number = digit.to_int() else return

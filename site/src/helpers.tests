@@ -1,5 +1,15 @@
 import math { tau }
 import test_tabs { BrowserTab, css, wait }
+import ./sound/speaker { Speaker }
+
+pub data QuietSpeaker {}
+
+pub QuietSpeaker is Speaker {
+  fn wake(self) {}
+  fn sing(self, _place: Int, _hertz: F64, _tone: F64, _squeak: F64) {}
+  fn clink(self, _hertz: F64) {}
+  fn set_muted(self, _is_muted: Bool) {}
+}
 
 // Glasses are numbered from 1 here, as they are on the page.
 pub fn on_glass(number: Int, selector: Str) -> Text { css("#glass-{number} {selector}") }

@@ -11,6 +11,7 @@ pub type Pace = still | too_slow | too_fast | uneven | steady
 
 pub type Stroke {
   pub readonly angle: F64 = 0.25,
+  distance: F64 = 0.0,
   // How far it has gone since the last frame.
   unspent: F64 = 0.0,
   // A pointer reports in fits and starts, so its speed is smoothed twice. `usual_speed` trails much
@@ -40,7 +41,10 @@ pub fn Stroke.move_to(edit self, x: F64, y: F64) {
 pub fn Stroke.turn(edit self, turns: F64) {
   @angle += turns
   @unspent += turns
+  @distance += turns.abs()
 }
+
+pub fn Stroke.has_moved(self) -> Bool { @distance > 0.05 }
 
 pub fn Stroke.advance(edit self, seconds: F64) {
   if seconds <= 0.0 { return }

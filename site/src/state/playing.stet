@@ -1,7 +1,10 @@
 // The player's fingers, and the glasses ringing under them.
 import ../rules/cupboard
+import ../rules/pitch
 import ../rules/rims { Finger, Owner, Rims }
 import ../rules/stroke { Stroke }
+import ../sound/speaker { Speaker }
+import ./dinner
 
 pub var rims = Rims(cupboard.places)
 pub var has_made_a_tone = false
@@ -18,7 +21,16 @@ pub fn circle(take owner: Owner, place: Int) {
   @rims.touch(Finger { owner, place, stroke: Stroke.under_way() })
 }
 
-pub fn lift(owner: Owner) { @rims.lift(owner) }
+// A finger that's lifted without having gone anywhere has tapped the glass.
+pub fn lift(owner: Owner) {
+  finger = @rims.fingers.first_where(it => it.owner == owner) else return
+  if owner is :pointer(_) and not finger.stroke.has_moved() { clink(finger.place) }
+  @rims.lift(owner)
+}
+
+pub fn clink(place: Int) { Speaker.clink(hertz_at(place)) }
+
+fn hertz_at(place: Int) -> F64 { pitch.hertz(dinner.water.pitch_at(place)) }
 
 pub fn dip() { @rims.dip() }
 
@@ -37,6 +49,12 @@ task ring {
 
 fn advance(seconds: F64) {
   @rims.advance(seconds)
+  for place, voice in @rims.voices {
+    if not voice.is_silent() {
+      Speaker.sing(place, hertz_at(place), voice.tone, voice.squeak)
+    }
+  }
+
   if @rims.voices.any(voice => voice.is_singing()) { @has_made_a_tone = true }
 }
 

@@ -1,0 +1,36 @@
+import test_tabs { open_tab, wait }
+import ./helpers { QuietSpeaker, hold_key, on_glass }
+import ./sound/speaker { Speaker }
+
+with test_tabs, Speaker = QuietSpeaker {}
+
+// The first glass holds 60 of its 240 drops, which lower it from 6950 cents to 6870.
+const first_glass_hertz = "432.4"
+
+test "a glass sings at its own pitch, and the sound ends some time after the finger leaves" {
+  tab = open_tab("/")
+  hold_key(tab, "1", 3s)
+  heard = Speaker.sing.calls.map(call => call.args)
+  expect Speaker.wake.calls.size > 0
+  expect heard.all(
+    it => it.place == 0 and it.hertz.to_fixed(1) == first_glass_hertz and it.squeak == 0.0
+  )
+  expect heard[0].tone < 0.05 and heard[heard.size - 1].tone > 0.95
+  wait(10s)
+  count = Speaker.sing.calls.size
+  wait(1s)
+  expect count > heard.size and Speaker.sing.calls.size == count
+}
+
+test "a glass that's tapped clinks" {
+  tab = open_tab("/")
+  tab.click(on_glass(1, ".instrument"))
+  expect Speaker.clink.calls.map(call => call.args.hertz.to_fixed(1)) == [first_glass_hertz]
+}
+
+test "the sound can be muted and brought back" {
+  tab = open_tab("/")
+  tab.click("Mute")
+  tab.click("Mute")
+  expect Speaker.set_muted.calls.map(call => call.args.is_muted) == [true, false]
+}
