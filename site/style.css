@@ -3,5 +3,6 @@
 @import "./styles/table.css";
 @import "./styles/glassware.css";
 @import "./styles/playing.css";
+@import "./styles/score.css";
 
 @palette { color: #e9b45f; gray: warm }

@@ -6,6 +6,7 @@ import ./state/playing
 import ./views/advice { Advice }
 import ./views/finger_bowl { FingerBowl }
 import ./views/place { Table }
+import ./views/score { Score }
 
 with Speaker = WebSpeaker {}
 
@@ -22,6 +23,7 @@ view Page() {
       <h1>"A Table of Glasses"</h1>
       <SoundButton/>
     </header>
+    <Score/>
     <Table/>
     <footer>
       <FingerBowl/>

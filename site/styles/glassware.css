@@ -53,3 +53,36 @@
   fill: hsl(var(--hue) 90% 65% / 0.5);
   filter: blur(4px);
 }
+
+.fill-line {
+  color: #ffd479;
+  fill: none;
+  stroke: currentColor;
+  filter: drop-shadow(0 1px 1px #000a);
+
+  ellipse {
+    opacity: 0.55;
+    stroke-dasharray: 2 4;
+  }
+
+  path {
+    stroke-width: 2.2;
+    stroke-dasharray: 7 4;
+  }
+
+  text {
+    fill: currentColor;
+    stroke: #1c1512cc;
+    stroke-width: 3;
+    stroke-linejoin: round;
+    paint-order: stroke;
+    font: 700 13px var(--font-sans);
+    text-anchor: middle;
+  }
+
+  &.tuned {
+    color: #c4ffd0;
+
+    path { stroke-dasharray: none; }
+  }
+}

@@ -85,3 +85,8 @@
     color: #b5e4ff;
   }
 }
+
+.place .task {
+  &.to-do { color: var(--gold); }
+  &.tuned { color: #a9efb9; }
+}

@@ -6,11 +6,11 @@ var setting: Setting = 0
 pub var water = after_dinner(0)
 
 pub live pieces = cupboard.lay(@setting)
+pub live glasses = cupboard.glasses_of(@setting)
 
 // Each glass begins a quarter full, from the same jug.
 fn after_dinner(laid: Setting) -> Water {
-  glasses = cupboard.glasses_of(laid)
-  var leftovers = Water(glasses)
-  for place, glass in glasses { _ = leftovers.pour(place, glass.capacity / 4) }
+  var leftovers = Water(cupboard.glasses_of(laid))
+  for place, piece in cupboard.lay(laid) { _ = leftovers.pour(place, piece.capacity / 4) }
   leftovers
 }

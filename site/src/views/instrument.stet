@@ -1,9 +1,12 @@
 // A glass that can be played, with the finger on it and the light that it gives off as it sings.
 import math { tau }
 import ../rules/cupboard { Piece }
+import ../rules/pitch
+import ../rules/plan { Part }
 import ../rules/shape { Ring }
 import ../state/dinner
 import ../state/playing
+import ../state/song
 import ./glassware { Circle, Shadow, StillWater, Wineglass }
 import ./outline { flattening }
 
@@ -41,6 +44,7 @@ pub view Instrument(place: Int, piece: Piece) {
     <Wineglass shape={piece.shape}>
       <StillWater shape={piece.shape} drops={@drops} capacity={piece.capacity}/>
     </Wineglass>
+    if song.plan.part_at(place) is some(part) { <FillLine piece={piece} part={part}/> }
     if @tone > 0.0 {
       <g class="ringing" opacity={@tone.to_fixed(2)}><Ringing piece={piece} drops={@drops}/></g>
     }
@@ -54,6 +58,16 @@ pub view Instrument(place: Int, piece: Piece) {
 fn from_middle(rim: Ring, event: PointerEvent) -> (F64, F64) {
   scale = width / event.width
   (event.x * scale - width / 2.0, event.y * scale - headroom + rim.height)
+}
+
+view FillLine(piece: Piece, part: Part) {
+  live ring = piece.shape.ring(piece.shape.surface_at(part.line, piece.capacity))
+
+  <g class="fill-line" class.tuned={song.is_tuned(part)}>
+    <Circle ring={@ring}/>
+    <path d={outline.near_side(@ring)}/>
+    <text y={@ring.radius * flattening - @ring.height - 6.0}>{pitch.name(part.note)}</text>
+  </g>
 }
 
 view Ringing(piece: Piece, drops: Int) {

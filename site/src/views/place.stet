@@ -3,6 +3,7 @@ import ../rules/cupboard { Piece }
 import ../rules/pitch
 import ../rules/water { total_drops }
 import ../state/dinner
+import ../state/song
 import ./glassware { Jug, Shadow, StillWater }
 import ./instrument { Instrument }
 
@@ -27,10 +28,32 @@ view Place(place: Int, piece: Piece) {
     <Instrument place={place} piece={piece}/>
     <div class="place-card">
       <span class="seal">"{place + 1}"</span>
-      <strong>{pitch.name(pitch.nearest_note(dinner.water.pitch_at(place)))}</strong>
+      <Sounding cents={dinner.water.pitch_at(place)}/>
+      <Task place={place} drops={@drops}/>
       <small class="drops">{@drops.with_noun("drop", "drops")}</small>
     </div>
   </div>
+}
+
+// The note that a glass sounds now, and how many cents sharp or flat it is.
+view Sounding(cents: Int) {
+  live note = pitch.nearest_note(cents)
+  live error = cents - pitch.of(@note)
+
+  <span class="sounding">
+    <strong>{pitch.name(@note)}</strong>
+    if @error > 0 { <small>" +{@error}¢"</small> }
+    if @error < 0 { <small>" −{-@error}¢"</small> }
+  </span>
+}
+
+view Task(place: Int, drops: Int) {
+  match song.plan.part_at(place) {
+    none => <small class="task">"spare"</small>
+    some(part) if song.is_tuned(part) => <small class="task tuned">"in tune"</small>
+    some(part) if drops < part.line => <small class="task to-do">"add {part.line - drops}"</small>
+    some(part) => <small class="task to-do">"take out {drops - part.line}"</small>
+  }
 }
 
 view JugPlace() {

@@ -1,0 +1,53 @@
+import test_tabs { css, open_tab, role }
+import ./helpers { QuietSpeaker, number_in, on_glass }
+import ./sound/speaker { Speaker }
+
+with test_tabs, Speaker = QuietSpeaker {}
+
+test "each note of the first tune is shown with its glass, which has a line for it" {
+  tab = open_tab("/")
+  expect tab.texts(css(".bead")).join(", ")
+    == "2 C5, 2 C5, 5 G5, 5 G5, 7 A5, 7 A5, 5 G5, 6 F5, 6 F5, 4 E5, 4 E5, 3 D5, 3 D5, 2 C5"
+  lines = List.filled_by(9, place => tab.texts(on_glass(place + 1, ".fill-line")).join(""))
+  expect lines == ["", "C5", "D5", "E5", "G5", "F5", "A5", "", ""]
+  expect tab.texts(css(".task")).join(", ")
+    == "spare, add 37, add 41, add 40, take out 15, add 93, add 51, spare, spare"
+  expect tab.count(css(".trouble")) == 0
+}
+
+test "a line is above the water if more is needed, and below it if there's too much" {
+  tab = open_tab("/")
+  for number in 2..=7 {
+    line = number_in(tab, on_glass(number, ".fill-line ellipse"), "cy")
+    surface = number_in(tab, on_glass(number, ".surface"), "cy")
+    expect (line > surface) == (number == 5)
+  }
+}
+
+test "a card says what its glass sounds now" {
+  tab = open_tab("/")
+  expect tab.texts(css(".sounding"))[..6]
+    == ["A4 −30¢", "C♯5 −26¢", "E♭5 −11¢", "F5 −5¢", "G5 −26¢", "G♯5 +8¢"]
+}
+
+test "another key or another tune is planned afresh" {
+  tab = open_tab("/")
+  tab.click("A semitone higher")
+  expect tab.is_visible("1 semitone up") and tab.texts(css(".bead"))[0] == "2 C♯5"
+  tab.type("Tune", "Au clair de la lune")
+  expect tab.is_visible("Key as written")
+  expect tab.texts(css(".fill-line")) == ["F5", "G5", "A5"]
+}
+
+test "a key that's out of reach is explained, and one that fits is offered" {
+  tab = open_tab("/")
+  tab.type("Tune", "Au clair de la lune")
+  for _ in 0..8 { tab.click("A semitone higher") }
+  expect tab.texts(css(".trouble p")) == ["No glass here can reach F6."]
+  expect tab.texts(css(".left-out")) == ["× F6", "× F6"]
+
+  // B5, C♯6 and E♭6 just fit the top three glasses.
+  tab.click("Move it 2 semitones down")
+  expect tab.count(css(".trouble")) == 0
+  expect tab.texts(css(".fill-line")) == ["B5", "C♯6", "E♭6"]
+}

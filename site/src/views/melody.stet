@@ -1,0 +1,36 @@
+// The tune as a row of beads. Each has its glass's number and color, and is as long and as high as
+// its note.
+import ../rules/pitch
+import ../rules/tune { Step }
+import ../state/dinner
+import ../state/song
+
+pub view Melody() {
+  live lowest = song.tune.notes().min() else 0
+  live compass = max((song.tune.notes().max() else 0) - @lowest, 7)
+
+  <ol class="melody" aria-label="The notes" tabindex="0">
+    for index, step in song.tune.steps key index {
+      <Bead index={index} step={step} height={F64(step.note - @lowest) / F64(@compass)}/>
+    }
+  </ol>
+}
+
+view Bead(index: Int, step: Step, height: F64) {
+  live part = song.plan.part_for(step.note)
+
+  <li id="step-{index}" style.--halves="{step.halves}" style.--height="{height}">
+    if @part is some(part) {
+      <span
+        class="bead"
+        class.tuned={song.is_tuned(part)}
+        style.--hue="{dinner.pieces[part.place].hue}"
+      >
+        <b>"{part.place + 1}"</b> " " <small>{pitch.name(step.note)}</small>
+      </span>
+    } else {
+      <span class="bead left-out"><b>"×"</b> " " <small>{pitch.name(step.note)}</small></span>
+    }
+    <span class="syllable">{step.syllable}</span>
+  </li>
+}

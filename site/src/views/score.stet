@@ -1,0 +1,77 @@
+// The sheet that has the tune on it, and the controls for choosing one.
+import icons { Icon }
+import ../rules/pitch { Note }
+import ../rules/plan { Trouble, max_shift }
+import ../rules/songbook { songs }
+import ../rules/water { total_drops }
+import ../state/song
+import ./melody { Melody }
+
+pub view Score() {
+  <section class="score light" aria-label="The tune">
+    <div class="tools">
+      <select aria-label="Tune" value={song.choice} on.change={song.choose(value)}>
+        for number, tune in songs key number { <option value="{number}">{tune.title}</option> }
+      </select>
+      <KeyPicker/>
+    </div>
+    <Melody/>
+    if song.trouble is some(trouble) { <Warning trouble={trouble}/> }
+  </section>
+}
+
+view KeyPicker() {
+  <div class="key-picker" role="group" aria-label="Key">
+    <button
+      class="ghost icon"
+      aria-label="A semitone lower"
+      disabled={song.shift == -max_shift}
+      on.click={song.transpose_to(song.shift - 1)}
+    >
+      <Icon name={icons.arrow_down}/>
+    </button>
+    <output>
+      if song.shift == 0 { "Key as written" } else { {describe_shift(song.shift)} }
+    </output>
+    <button
+      class="ghost icon"
+      aria-label="A semitone higher"
+      disabled={song.shift == max_shift}
+      on.click={song.transpose_to(song.shift + 1)}
+    >
+      <Icon name={icons.arrow_up}/>
+    </button>
+  </div>
+}
+
+view Warning(trouble: Trouble) {
+  <div class="trouble">
+    <p role="alert">
+      {explain(trouble)}
+      if song.better_shift is none { " No other key suits these glasses either." }
+    </p>
+    if song.better_shift is some(shift) {
+      <button class="small" on.click={song.transpose_to(shift)}>
+        "Move it {describe_shift(shift - song.shift)}"
+      </button>
+    }
+  </div>
+}
+
+fn describe_shift(semitones: Int) -> Text {
+  semitones.abs().with_noun("semitone", "semitones") + if semitones > 0 { " up" } else { " down" }
+}
+
+fn explain(trouble: Trouble) -> Text {
+  match trouble {
+    :out_of_reach(notes) => "No glass here can reach {names(notes)}."
+    :too_few_glasses(notes) => "Every glass that reaches {names(notes)} is needed for another note."
+    :too_little_water => "This key takes {song.plan.drops} drops, and there are only {total_drops}."
+  }
+}
+
+fn names(notes: [Note]) -> Text {
+  var words = notes.map(note => pitch.name(note))
+  last = words.pop() else ""
+  if words.is_empty() { last } else { "{words.join(", ")} or {last}" }
+}

@@ -1,0 +1,104 @@
+.score {
+  width: min(100% - 2rem, 76rem);
+  margin: 0 auto;
+  padding: 0.6rem 1rem 0.3rem;
+  border-radius: 0.4rem;
+  background: radial-gradient(120% 160% at 50% 100%, #f9efda, #e3d0ac);
+  box-shadow: 0 0.6rem 2rem #0008;
+  color: var(--ink);
+
+  select {
+    width: 19.5rem;
+    border-color: #2b1d1640;
+    background-color: #fff9ec;
+    font: 1.15rem var(--serif);
+    text-overflow: ellipsis;
+  }
+}
+
+.tools {
+  display: flex;
+  flex-wrap: wrap;
+  align-items: center;
+  gap: 0.4rem 0.5rem;
+}
+
+.key-picker {
+  display: flex;
+  align-items: center;
+  margin-right: auto;
+
+  output {
+    min-width: 7rem;
+    font-size: 0.85rem;
+    text-align: center;
+  }
+}
+
+.melody {
+  display: flex;
+  gap: 3px;
+  margin: 0.3rem 0 0;
+  padding: 0.3rem 0.3rem 0.1rem;
+  overflow-x: auto;
+  list-style: none;
+  scroll-padding-inline: 40%;
+  scrollbar-width: thin;
+  scrollbar-color: #2b1d1655 transparent;
+
+  li {
+    display: flex;
+    flex: var(--halves) 0 0;
+    flex-direction: column;
+    justify-content: space-between;
+    min-width: max-content;
+    max-width: calc(var(--halves) * 3.5rem);
+    height: 5.3rem;
+    margin: 0;
+    padding-top: calc((1 - var(--height)) * 2.2rem);
+  }
+}
+
+.bead {
+  padding: 0 0.45rem;
+  border: 1.5px dashed hsl(var(--hue) 50% 38%);
+  border-radius: 1rem;
+  background-color: hsl(var(--hue) 70% 74% / 0.25);
+  line-height: 1.3rem;
+  white-space: nowrap;
+  transition: background-color 0.5s;
+
+  small {
+    font-size: 0.7rem;
+    color: inherit;
+  }
+
+  &.tuned {
+    border-style: solid;
+    background-color: hsl(var(--hue) 70% 76%);
+  }
+
+  &.left-out {
+    border: 1.5px dotted;
+    color: #6d5c4d;
+  }
+}
+
+.syllable {
+  padding: 0 0.2rem 0 0.45rem;
+  font: italic 1rem/1.5 var(--serif);
+}
+
+.trouble {
+  display: flex;
+  flex-wrap: wrap;
+  align-items: center;
+  gap: 0.3rem 0.8rem;
+  padding: 0.35rem 0.3rem 0.15rem;
+  border-top: 1px solid #2b1d1630;
+
+  p {
+    margin: 0;
+    color: #8a2412;
+  }
+}
