@@ -3,6 +3,7 @@
 @import "./styles/table.css";
 @import "./styles/glassware.css";
 @import "./styles/playing.css";
+@import "./styles/pouring.css";
 @import "./styles/score.css";
 
 @palette { color: #e9b45f; gray: warm }

@@ -4,6 +4,6 @@ with test_tabs
 
 test "dinner has left nine glasses a quarter full" {
   tab = open_tab("/")
-  expect tab.texts(css(".drops")) == [60, 52, 50, 42, 45, 35, 37, 30, 22].map(n => "{n} drops")
+  expect tab.texts(css(".drops")) == [60, 52, 50, 42, 45, 35, 37, 30, 22].map(n => "{n}")
   expect tab.texts(css(".tally")) == ["377 in the jug 373 in the glasses 750 drops in all"]
 }

@@ -8,6 +8,7 @@ pub QuietSpeaker is Speaker {
   fn wake(self) {}
   fn sing(self, _place: Int, _hertz: F64, _tone: F64, _squeak: F64) {}
   fn clink(self, _hertz: F64) {}
+  fn drip(self, _fullness: F64) {}
   fn set_muted(self, _is_muted: Bool) {}
 }
 
@@ -40,4 +41,15 @@ pub fn circle_goblet(tab: BrowserTab, turns_a_second: F64, seconds: Int) {
     if step == 0 { tab.pointer_down() }
     wait(40ms)
   }
+}
+
+pub fn drops_in(tab: BrowserTab, number: Int) -> Int {
+  tab.texts(on_glass(number, ".drops"))[0].to_int() else panic("that isn't a number")
+}
+
+pub fn tally(tab: BrowserTab) -> Text { tab.texts(css(".tally")).join("") }
+
+pub fn hold_button(tab: BrowserTab, label: Str, time: Duration) {
+  tab.focus(label)
+  hold_key(tab, "enter", time)
 }

@@ -7,5 +7,8 @@ pub port Speaker {
   // Sets how a glass sounds now. It fades by itself unless this is called again soon.
   sing(place: Int, hertz: F64, tone: F64, squeak: F64)
   clink(hertz: F64)
+
+  // `fullness` goes from 0 for an empty glass to 1 for a full one.
+  drip(fullness: F64)
   set_muted(is_muted: Bool)
 }

@@ -45,6 +45,14 @@ pub fn Room.clink(self, hertz: F64) {
   _ = @ping(hertz * 4.83, 0.03, 0.15)
 }
 
+// A drop's sound is that of its bubble, which rises in pitch. So does the air in a filling glass.
+pub fn Room.drip(self, fullness: F64) {
+  hertz = (1.0 + fullness) * F64(420 + Random.below(600))
+  bubble = @ping(hertz, 0.05, 0.09)
+  bubble.frequency.set_value_at_time(hertz, @context.current_time)
+  bubble.frequency.exponential_ramp_to_value_at_time(hertz * 1.9, @context.current_time + 0.09)
+}
+
 fn Room.ping(self, hertz: F64, loudness: F64, seconds: F64) -> OscillatorNode {
   now = @context.current_time
   sine = OscillatorNode(@context, frequency: hertz)
@@ -126,7 +134,7 @@ fn waver(
 pub fn Singer.sing(self, hertz: F64, tone: F64, squeak: F64) {
   @pitch.offset.set_target_at_time(hertz, @pitch.context.current_time, 0.015)
   sustain(@tone, 0.24 * tone)
-  sustain(@squeak, 0.07 * squeak)
+  sustain(@squeak, 0.11 * squeak)
 }
 
 // The fade is canceled by the next frame. If none comes, as in a hidden tab, the glass falls

@@ -20,6 +20,10 @@ pub WebSpeaker is Speaker {
     if web_speaker.room is some(it) { it.clink(hertz) }
   }
 
+  fn drip(self, fullness: F64) {
+    if web_speaker.room is some(it) { it.drip(fullness) }
+  }
+
   fn set_muted(self, is_muted: Bool) {
     if web_speaker.room is some(it) {
       it.set_volume(if is_muted { 0.0 } else { 1.0 })

@@ -14,3 +14,5 @@ fn after_dinner(laid: Setting) -> Water {
   for place, piece in cupboard.lay(laid) { _ = leftovers.pour(place, piece.capacity / 4) }
   leftovers
 }
+
+pub fn pour(place: Int, drops: Int) -> Int { @water.pour(place, drops) }

@@ -1,14 +1,35 @@
 // One line that tells the player what to try next.
 import ../rules/stroke { Pace }
+import ../state/dinner
 import ../state/playing
+import ../state/pouring
+import ../state/song
+
+const dry_finger = "Your finger is drying. Dip it in the bowl."
+const empty_jug = "The jug is empty. Hold − to take water from a glass that can spare it."
 
 pub view Advice() {
-  <p class="advice" role="status">{on_technique() else next_thing_to_do()}</p>
+  <p class="advice" role="status">{on_pouring() else on_technique() else next_thing_to_do()}</p>
+}
+
+fn on_pouring() -> Text? {
+  pour = try pouring.pour
+  drops = dinner.water.levels[pour.place]
+  if drops == 0 and pour.direction == :to_jug {
+    return "That glass is empty, so it goes no higher."
+  }
+
+  if drops == dinner.glasses[pour.place].capacity {
+    return "That glass is full, so it goes no lower."
+  }
+
+  if song.plan.part_at(pour.place)?.line == drops { return "Right on the line." }
+  if dinner.water.jug == 0 { empty_jug } else { none }
 }
 
 fn on_technique() -> Text? {
   finger = try playing.rims.fingers.last()
-  if playing.rims.is_drying() { return "Your finger is drying. Dip it in the bowl." }
+  if playing.rims.is_drying() { return dry_finger }
   on_pace(finger.stroke.pace())
 }
 
@@ -21,10 +42,20 @@ table on_pace(pace: Pace) -> Str {
 }
 
 fn next_thing_to_do() -> Text {
-  if playing.rims.is_drying() { return "Your finger is drying. Dip it in the bowl." }
+  if playing.rims.is_drying() { return dry_finger }
   if not playing.has_made_a_tone {
     return "Press on a rim, and circle it steadily until it sings."
   }
 
-  "It goes on ringing while you start another."
+  on_tuning() else "A glass goes on ringing while you start another."
+}
+
+fn on_tuning() -> Text? {
+  part = try song.plan.parts.filter(it => not song.is_tuned(it)).min_by(it => it.place)
+  if dinner.water.levels[part.place] > part.line {
+    return "Hold − under glass {part.place + 1} to bring it down to its line."
+  }
+
+  if dinner.water.jug == 0 { return empty_jug }
+  "Hold + under glass {part.place + 1} to pour up to its line."
 }

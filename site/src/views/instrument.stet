@@ -6,8 +6,10 @@ import ../rules/plan { Part }
 import ../rules/shape { Ring }
 import ../state/dinner
 import ../state/playing
+import ../state/pouring
 import ../state/song
 import ./glassware { Circle, Shadow, StillWater, Wineglass }
+import ./jug { TippedJug }
 import ./outline { flattening }
 
 // These are the viewBox's.
@@ -50,6 +52,9 @@ pub view Instrument(place: Int, piece: Piece) {
     }
     if playing.rims.finger_at(place) is some(finger) {
       <Fingertip rim={@rim} angle={finger.stroke.angle} squeak={playing.rims.voices[place].squeak}/>
+    }
+    if pouring.pour is some(pour) and pour.place == place {
+      <TippedJug piece={piece} drops={@drops} direction={pour.direction}/>
     }
   </svg>
 }

@@ -1,11 +1,12 @@
 // The row of glasses, each with a card that says how it's tuned, and then the jug.
+import icons { Icon }
 import ../rules/cupboard { Piece }
 import ../rules/pitch
-import ../rules/water { total_drops }
 import ../state/dinner
 import ../state/song
-import ./glassware { Jug, Shadow, StillWater }
+import ./glassware
 import ./instrument { Instrument }
+import ./jug { JugPlace, PourButton }
 
 pub view Table() {
   <section class="table" aria-label="The table">
@@ -30,7 +31,13 @@ view Place(place: Int, piece: Piece) {
       <span class="seal">"{place + 1}"</span>
       <Sounding cents={dinner.water.pitch_at(place)}/>
       <Task place={place} drops={@drops}/>
-      <small class="drops">{@drops.with_noun("drop", "drops")}</small>
+      <div class="pour-row">
+        <PourButton place={place} direction={:to_jug}/>
+        <small class="drops" role="img" aria-label={@drops.with_noun("drop", "drops")}>
+          "{@drops}"<Icon name={icons.droplet}/>
+        </small>
+        <PourButton place={place} direction={:to_glass}/>
+      </div>
     </div>
   </div>
 }
@@ -54,21 +61,4 @@ view Task(place: Int, drops: Int) {
     some(part) if drops < part.line => <small class="task to-do">"add {part.line - drops}"</small>
     some(part) => <small class="task to-do">"take out {drops - part.line}"</small>
   }
-}
-
-view JugPlace() {
-  <div class="place jug" id="jug" role="group" aria-label="The jug">
-    <svg viewBox="-65 -260 130 284" aria-hidden="true">
-      <Shadow/>
-      <Jug>
-        <StillWater shape={glassware.jug_shape} drops={dinner.water.jug} capacity={total_drops}/>
-      </Jug>
-    </svg>
-    <p class="tally">
-      <strong>"{dinner.water.jug}"</strong>
-      <span>" in the jug "</span>
-      <small>"{dinner.water.levels.sum()} in the glasses "</small>
-      <small>"{total_drops} drops in all"</small>
-    </p>
-  </div>
 }

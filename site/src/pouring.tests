@@ -1,0 +1,88 @@
+import test_tabs { css, open_tab, wait }
+import ./helpers { QuietSpeaker, advice, drops_in, hold_button, number_in, on_glass, tally }
+import ./sound/speaker { Speaker }
+
+with test_tabs, Speaker = QuietSpeaker {}
+
+test "a click or a key press moves one drop" {
+  tab = open_tab("/")
+  tab.click("Pour into glass 1")
+  tab.press_in("Pour into glass 1", each("enter", "space"))
+  tab.click("Take water from glass 9")
+  wait(2s)
+  expect drops_in(tab, 1) == 62 and drops_in(tab, 9) == 21
+  expect tally(tab) == "376 in the jug 374 in the glasses 750 drops in all"
+  expect Speaker.drip.calls.size == 3 and tab.count(css(".tipped-jug")) == 0
+}
+
+test "a tap moves one drop" {
+  tab = open_tab("/")
+  tab.tap("Pour into glass 1")
+  wait(2s)
+  expect drops_in(tab, 1) == 61
+}
+
+test "a long pour hesitates on the line, where the glass is in tune" {
+  tab = open_tab("/")
+  hold_button(tab, "Pour into glass 2", each(1400ms, 2100ms))
+  expect drops_in(tab, 2) == 89 and advice(tab) == "Right on the line."
+  expect tab.count(on_glass(2, ".tipped-jug")) == 1
+  expect tab.texts(on_glass(2, ".task")) == ["in tune"]
+  expect tab.texts(css(".bead.tuned")) == ["2 C5", "2 C5", "2 C5"]
+  expect number_in(tab, on_glass(2, ".surface"), "cy")
+    == number_in(tab, on_glass(2, ".fill-line ellipse"), "cy")
+  expect Speaker.clink.calls.map(call => call.args.hertz.to_fixed(0)) == ["524"]
+}
+
+test "pouring goes on past the line until the glass is full or the jug is empty" {
+  tab = open_tab("/")
+  hold_button(tab, "Pour into glass 2", 10s)
+  expect drops_in(tab, 2) == 210 and advice(tab) == "That glass is full, so it goes no lower."
+  hold_button(tab, "Pour into glass 1", 10s)
+  hold_button(tab, "Pour into glass 8", 10s)
+  expect drops_in(tab, 8) == 69 and advice(tab).starts_with("The jug is empty.")
+  expect tally(tab) == "0 in the jug 750 in the glasses 750 drops in all"
+  hold_button(tab, "Take water from glass 1", 10s)
+  expect advice(tab) == "That glass is empty, so it goes no higher."
+  expect tally(tab) == "240 in the jug 510 in the glasses 750 drops in all"
+}
+
+test "a ringing glass falls in pitch as it's filled" {
+  tab = open_tab("/")
+  tab.key_down("1")
+  hold_button(tab, "Pour into glass 1", 5s)
+  heard = Speaker.sing.calls.map(call => call.args.hertz)
+  for i in 1..heard.size { expect heard[i] <= heard[i - 1] }
+  expect heard[0] > 430.0 and heard[heard.size - 1].to_fixed(0) == "328"
+}
+
+test "a pour ends if the focus moves on or the tab is left" {
+  tab = open_tab("/")
+  tab.focus("Pour into glass 1")
+  tab.key_down("space")
+  wait(1s)
+  if each(true, false) { tab.focus("Mute") } else { tab.hide() }
+  drops = drops_in(tab, 1)
+  wait(2s)
+  expect drops > 90 and drops_in(tab, 1) == drops
+}
+
+test "a pour ends when the pointer is let go somewhere else" {
+  tab = open_tab("/")
+  tab.hover("Pour into glass 1")
+  tab.pointer_down()
+  tab.point_at(css("h1"), 5, 5)
+  tab.pointer_up()
+  wait(2s)
+  expect drops_in(tab, 1) == 61
+}
+
+test "there's one jug, so a second finger takes it from the first" {
+  tab = open_tab("/")
+  tab.finger_down("Pour into glass 1", 9, 9, finger: 1)
+  tab.finger_down("Pour into glass 9", 9, 9, finger: 2)
+  tab.finger_up(finger: 1)
+  wait(3s)
+  expect drops_in(tab, 1) == 61 and drops_in(tab, 9) == 90
+  expect tally(tab) == "308 in the jug 442 in the glasses 750 drops in all"
+}

@@ -1,0 +1,79 @@
+// The jug in the player's hand.
+import ../sound/speaker { Speaker }
+import ./dinner
+import ./playing
+import ./song
+
+pub table Direction | sign: Int {
+  to_glass          | 1
+  to_jug            | -1
+}
+
+pub data Pour { place: Int, direction: Direction }
+
+// Where the jug is, if it's off the table. It stays there for a moment after the water stops.
+pub var pour: Pour? = none
+pub var is_flowing = false
+
+// A quick press moves one drop, and a long one a stream of them.
+pub action start(place: Int, direction: Direction) {
+  restart if running
+
+  put_down.stop()
+  if not move(place, direction, 1) { return }
+  await sleep(max(300ms, pause_at(place)))
+  while move(place, direction, 1) {
+    if distance_to_line(place) == 0 {
+      @is_flowing = false
+      playing.clink(place)
+    }
+
+    await sleep(pause_at(place))
+  }
+}
+
+// Letting go of one button doesn't end a pour that another has begun since.
+pub fn finish(place: Int, direction: Direction) {
+  if @pour == Pour { place, direction } { put_down() }
+}
+
+action put_down() {
+  skip if running
+
+  start.stop()
+  @is_flowing = false
+  await sleep(500ms)
+  @pour = none
+}
+
+// The stream slows near a fill line and hesitates on it, which leaves time to let go.
+fn pause_at(place: Int) -> Duration {
+  match distance_to_line(place) {
+    some(0) => 900ms
+    some(1..=6) => 70ms
+    else => 20ms
+  }
+}
+
+fn distance_to_line(place: Int) -> Int? {
+  song.plan.part_at(place).map(part => (part.line - dinner.water.levels[place]).abs())
+}
+
+// Returns false if no water could be moved.
+fn move(place: Int, direction: Direction, drops: Int) -> Bool {
+  @pour = Pour { place, direction }
+  @is_flowing = dinner.pour(place, direction.sign * drops) != 0
+  if @is_flowing {
+    Speaker.drip(F64(dinner.water.levels[place]) / F64(dinner.glasses[place].capacity))
+  }
+
+  @is_flowing
+}
+
+// A button that's let go in another window is never reported.
+task let_go {
+  loop {
+    await Window.wait_for(["blur"])
+    put_down()
+  }
+}
