@@ -53,3 +53,8 @@ pub fn hold_button(tab: BrowserTab, label: Str, time: Duration) {
   tab.focus(label)
   hold_key(tab, "enter", time)
 }
+
+pub fn pour_to_lines(tab: BrowserTab) {
+  tab.click("Pour for me")
+  wait(20s)
+}

@@ -1,5 +1,7 @@
 import test_tabs { css, open_tab, wait }
-import ./helpers { QuietSpeaker, advice, drops_in, hold_button, number_in, on_glass, tally }
+import ./helpers {
+  QuietSpeaker, advice, drops_in, hold_button, number_in, on_glass, pour_to_lines, tally,
+}
 import ./sound/speaker { Speaker }
 
 with test_tabs, Speaker = QuietSpeaker {}
@@ -85,4 +87,46 @@ test "there's one jug, so a second finger takes it from the first" {
   wait(3s)
   expect drops_in(tab, 1) == 61 and drops_in(tab, 9) == 90
   expect tally(tab) == "308 in the jug 442 in the glasses 750 drops in all"
+}
+
+test "the page can pour to every line itself" {
+  tab = open_tab("/")
+  pour_to_lines(tab)
+  expect tab.texts(css(".drops")).join(" ") == "60 89 91 82 30 128 88 30 22"
+  expect tab.texts(css(".sounding strong"))[1..7] == ["C5", "D5", "E5", "G5", "F5", "A5"]
+  expect tally(tab) == "130 in the jug 620 in the glasses 750 drops in all"
+  expect tab.count(css(".bead.tuned")) == 14 and tab.is_disabled("Pour for me")
+  expect tab.count(css(".tipped-jug")) == 0
+}
+
+test "if the tune changes while the page pours, it pours for the new one" {
+  tab = open_tab("/")
+  tab.double_click("Pour for me")
+  wait(1s)
+  tab.type("Tune", "Happy Birthday")
+  wait(20s)
+  expect tab.count(css(".task.tuned")) == 8
+}
+
+test "the player can take the jug back from the page" {
+  tab = open_tab("/")
+  tab.click("Pour for me")
+  wait(1s)
+  tab.click("Pour into glass 1")
+  before = tally(tab)
+  wait(5s)
+  expect tally(tab) == before and tab.is_enabled("Pour for me")
+}
+
+test "a key that takes more water than there is still gets its lines, and says so" {
+  tab = open_tab("/")
+  tab.type("Tune", "Amazing Grace")
+  for _ in 0..2 { tab.click("A semitone lower") }
+  expect tab.texts(css(".trouble p")) == ["This key takes 843 drops, and there are only 750."]
+  pour_to_lines(tab)
+  expect tab.count(css(".fill-line")) == 6 and tab.count(css(".task.to-do")) > 0
+  expect tally(tab) == "0 in the jug 750 in the glasses 750 drops in all"
+  tab.click("Move it 1 semitone up")
+  pour_to_lines(tab)
+  expect tab.count(css(".task.tuned")) == 6
 }

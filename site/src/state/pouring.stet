@@ -1,4 +1,5 @@
 // The jug in the player's hand.
+import ../rules/tuning { next_errand }
 import ../sound/speaker { Speaker }
 import ./dinner
 import ./playing
@@ -15,11 +16,14 @@ pub data Pour { place: Int, direction: Direction }
 pub var pour: Pour? = none
 pub var is_flowing = false
 
+pub live errand = next_errand(dinner.water, song.plan)
+
 // A quick press moves one drop, and a long one a stream of them.
 pub action start(place: Int, direction: Direction) {
   restart if running
 
   put_down.stop()
+  pour_to_lines.stop()
   if not move(place, direction, 1) { return }
   await sleep(max(300ms, pause_at(place)))
   while move(place, direction, 1) {
@@ -34,7 +38,23 @@ pub action start(place: Int, direction: Direction) {
 
 // Letting go of one button doesn't end a pour that another has begun since.
 pub fn finish(place: Int, direction: Direction) {
-  if @pour == Pour { place, direction } { put_down() }
+  if not pour_to_lines.running and @pour == Pour { place, direction } { put_down() }
+}
+
+// The errand is worked out again after every few drops, so the tune may change meanwhile.
+pub action pour_to_lines() {
+  skip if running
+
+  start.stop()
+  put_down.stop()
+  while @errand is some(next) {
+    (place, drops) = (next.place, next.drops)
+    _ = move(place, if drops > 0 { :to_glass } else { :to_jug }, min(drops.abs(), 2))
+    if distance_to_line(place) == 0 { playing.clink(place) }
+    await sleep(25ms)
+  }
+
+  put_down()
 }
 
 action put_down() {
@@ -74,6 +94,6 @@ fn move(place: Int, direction: Direction, drops: Int) -> Bool {
 task let_go {
   loop {
     await Window.wait_for(["blur"])
-    put_down()
+    if not pour_to_lines.running { put_down() }
   }
 }

@@ -4,6 +4,7 @@ import ../rules/pitch { Note }
 import ../rules/plan { Trouble, max_shift }
 import ../rules/songbook { songs }
 import ../rules/water { total_drops }
+import ../state/pouring
 import ../state/song
 import ./melody { Melody }
 
@@ -14,6 +15,9 @@ pub view Score() {
         for number, tune in songs key number { <option value="{number}">{tune.title}</option> }
       </select>
       <KeyPicker/>
+      <button disabled={pouring.errand is none} on.click={pouring.pour_to_lines()}>
+        <Icon name={icons.droplets}/>"Pour for me"
+      </button>
     </div>
     <Melody/>
     if song.trouble is some(trouble) { <Warning trouble={trouble}/> }

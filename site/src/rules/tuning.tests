@@ -1,0 +1,29 @@
+import ./cupboard { Setting }
+import ./songbook { songs }
+
+type Shift = Int where -6 <= it <= 6
+
+test "wherever the water is, the errands bring every glass to its line if there's enough" (
+  setting: Setting,
+  shift: Shift,
+  song: u8,
+  pours: [u8; 9],
+) {
+  glasses = cupboard.glasses_of(setting)
+  tune = songs[Int(song) % songs.size].transposed(shift) else panic("the shift is too large")
+  plan = Plan(glasses, tune.notes())
+  var water = Water(glasses)
+  for place, drops in pours { _ = water.pour(place, drops) }
+  before = copy water
+
+  var errands = 0
+  while next_errand(water, plan) is some(errand) {
+    errands += 1
+    expect water.pour(errand.place, errand.drops) != 0 and errands <= 9
+  }
+
+  expect plan.parts.all(part => water.levels[part.place] == part.line) == (plan.drops <= 750)
+  for place, level in water.levels {
+    if plan.part_at(place) is none and water.jug > 0 { expect level == before.levels[place] }
+  }
+}
