@@ -115,3 +115,27 @@
   color: var(--faded);
   text-align: right;
 }
+
+/* An arrow round the rim that's to be played next. */
+.cue {
+  fill: none;
+  stroke: var(--gold);
+  stroke-width: 2.2;
+  stroke-linecap: round;
+  stroke-linejoin: round;
+  animation: appear 0.5s;
+}
+
+.advice.bravo {
+  color: var(--gold);
+  text-shadow: 0 0 1rem #f3c57299;
+}
+
+.table.toasting .instrument {
+  transform-origin: 50% 90%;
+  animation: toast 0.9s calc(0.6s + var(--place) * 70ms) ease-in-out;
+}
+
+@keyframes toast {
+  50% { transform: translateY(-1.6rem) rotate(5deg); }
+}

@@ -102,3 +102,19 @@
     color: #8a2412;
   }
 }
+
+.score button:not(.ghost, .primary) {
+  border: 1px solid #2b1d1640;
+  background: #fff9ec;
+
+  &:hover:enabled { background: #fff; }
+}
+
+.melody .played {
+  opacity: 0.45;
+}
+
+.melody [aria-current="step"] .bead {
+  background-image: linear-gradient(90deg, #fffdf5 calc(var(--share) * 100%), transparent 0);
+  box-shadow: 0 0 0 2px var(--ink);
+}

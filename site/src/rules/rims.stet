@@ -38,6 +38,13 @@ pub fn Rims.finger_at(self, place: Int) -> Finger? {
   @fingers.first_where(finger => finger.place == place)
 }
 
+// The glasses that are being made to sing, as opposed to those that are only ringing on.
+pub fn Rims.places_played(self) -> List<Int> {
+  @fingers
+    .filter(finger => finger.stroke.grip() > 0.0 and @voices[finger.place].is_singing())
+    .map(finger => finger.place)
+}
+
 // A rim has room for one finger, so a new one takes over from any that's there.
 pub fn Rims.touch(edit self, take finger: Finger) {
   @fingers.retain(other => other.owner != finger.owner and other.place != finger.place)

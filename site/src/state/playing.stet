@@ -5,6 +5,7 @@ import ../rules/rims { Finger, Owner, Rims }
 import ../rules/stroke { Stroke }
 import ../sound/speaker { Speaker }
 import ./dinner
+import ./recital
 
 pub var rims = Rims(cupboard.places)
 pub var has_made_a_tone = false
@@ -55,7 +56,9 @@ fn advance(seconds: F64) {
     }
   }
 
-  if @rims.voices.any(voice => voice.is_singing()) { @has_made_a_tone = true }
+  played = @rims.places_played()
+  if not played.is_empty() { @has_made_a_tone = true }
+  recital.hear(played.map(place => dinner.water.pitch_at(place)), seconds)
 }
 
 // A key or a button that's let go in another window is never reported.

@@ -1,15 +1,19 @@
 // One line that tells the player what to try next.
+import ../rules/pitch
 import ../rules/stroke { Pace }
 import ../state/dinner
 import ../state/playing
 import ../state/pouring
+import ../state/recital
 import ../state/song
 
 const dry_finger = "Your finger is drying. Dip it in the bowl."
 const empty_jug = "The jug is empty. Hold − to take water from a glass that can spare it."
 
 pub view Advice() {
-  <p class="advice" role="status">{on_pouring() else on_technique() else next_thing_to_do()}</p>
+  <p class="advice" class.bravo={recital.is_finished} role="status">
+    {on_pouring() else on_finishing() else on_technique() else next_thing_to_do()}
+  </p>
 }
 
 fn on_pouring() -> Text? {
@@ -47,7 +51,22 @@ fn next_thing_to_do() -> Text {
     return "Press on a rim, and circle it steadily until it sings."
   }
 
-  on_tuning() else "A glass goes on ringing while you start another."
+  on_tuning() else on_next_note() else "Try another key, or play whatever you like."
+}
+
+fn on_next_note() -> Text? {
+  part = try recital.part
+  glass = "glass {part.place + 1}, for {pitch.name(part.note)}"
+  if recital.has_begun { "Next is {glass}." } else { "All in tune. Begin with {glass}." }
+}
+
+fn on_finishing() -> Text? {
+  if not recital.is_finished { return none }
+  if song.plan.left_out.is_empty() {
+    "Bravo! You played the whole tune."
+  } else {
+    "Bravo! You played every note that has a glass."
+  }
 }
 
 fn on_tuning() -> Text? {

@@ -7,6 +7,7 @@ import ../rules/shape { Ring }
 import ../state/dinner
 import ../state/playing
 import ../state/pouring
+import ../state/recital
 import ../state/song
 import ./glassware { Circle, Shadow, StillWater, Wineglass }
 import ./jug { TippedJug }
@@ -20,6 +21,9 @@ pub view Instrument(place: Int, piece: Piece) {
   live drops = dinner.water.levels[place]
   live tone = playing.rims.voices[place].tone
   live rim = piece.shape.top()
+  live is_next = recital.part is some(part)
+    and part.place == place
+    and (song.is_tuned(part) or not playing.has_made_a_tone)
 
   fn touch(event: PointerEvent) {
     (x, y) = from_middle(@rim, event)
@@ -52,6 +56,8 @@ pub view Instrument(place: Int, piece: Piece) {
     }
     if playing.rims.finger_at(place) is some(finger) {
       <Fingertip rim={@rim} angle={finger.stroke.angle} squeak={playing.rims.voices[place].squeak}/>
+    } else if @is_next {
+      <Cue rim={@rim}/>
     }
     if pouring.pour is some(pour) and pour.place == place {
       <TippedJug piece={piece} drops={@drops} direction={pour.direction}/>
@@ -87,6 +93,17 @@ view Ringing(piece: Piece, drops: Int) {
       for _ in 0..3 { <Circle ring={surface}/> }
     </g>
   }
+}
+
+view Cue(rim: Ring) {
+  live x = rim.radius + 8.0
+  live y = @x * flattening
+
+  <path
+    class="cue"
+    transform="translate(0 {-rim.height - 18.0})"
+    d="M {-0.6 * @x} {0.8 * @y} A {@x} {@y} 0 1 1 0 {@y} m 8 -6 l -8 6 l 9 5"
+  />
 }
 
 view Fingertip(rim: Ring, angle: F64, squeak: F64) {

@@ -7,6 +7,9 @@ import ../state/pouring { Direction }
 import ./glassware { Jug, Shadow, StillWater, jug_shape }
 import ./outline
 
+// A tipped jug is held high enough to clear the tallest glass.
+const spout_height = 256.0
+
 pub view JugPlace() {
   <div class="place jug" id="jug" role="group" aria-label="The jug">
     <svg viewBox="-65 -260 130 284" aria-hidden="true" class.lifted={pouring.pour is not none}>
@@ -22,21 +25,20 @@ pub view JugPlace() {
   </div>
 }
 
-// This is drawn from the tip of the spout, which is held just above the glass.
+// This is drawn from the tip of the spout.
 pub view TippedJug(piece: Piece, drops: Int, direction: Direction) {
-  live spout = piece.shape.top().height + 44.0
   live surface = piece.shape.ring(piece.shape.surface_at(drops, piece.capacity)).height
 
   // The emptier the jug is, the further it's tipped, and its water stays level with the spout.
   live tilt = 104.0 - 34.0 * F64(dinner.water.jug) / F64(total_drops)
   live pose = "scale(0.7) rotate({-@tilt}) translate(44 175)"
 
-  <g class="tipped-jug" transform="translate(0 {-@spout})">
+  <g class="tipped-jug" transform="translate(0 {-spout_height})">
     if pouring.is_flowing {
       <path
         class="stream"
         class.rising={direction == :to_jug}
-        d="M 4 -5 Q -7 0 -7 30 V {@spout - @surface}"
+        d="M 4 -5 Q -7 0 -7 30 V {spout_height - @surface}"
       />
     }
     <clipPath id="inside-jug"><path transform={@pose} d={outline.bowl(jug_shape, 1.0)}/></clipPath>

@@ -3,11 +3,18 @@
 import ../rules/pitch
 import ../rules/tune { Step }
 import ../state/dinner
+import ../state/recital
 import ../state/song
 
 pub view Melody() {
   live lowest = song.tune.notes().min() else 0
   live compass = max((song.tune.notes().max() else 0) - @lowest, 7)
+
+  task keep_up {
+    restart on recital.step
+
+    if recital.step is some(index) { Window.scroll_into_view("step-{index}") }
+  }
 
   <ol class="melody" aria-label="The notes" tabindex="0">
     for index, step in song.tune.steps key index {
@@ -18,8 +25,17 @@ pub view Melody() {
 
 view Bead(index: Int, step: Step, height: F64) {
   live part = song.plan.part_for(step.note)
+  live is_next = recital.step == index
+  live share = if @is_next { recital.progress.share } else { 0.0 }
 
-  <li id="step-{index}" style.--halves="{step.halves}" style.--height="{height}">
+  <li
+    id="step-{index}"
+    style.--halves="{step.halves}"
+    style.--height="{height}"
+    style.--share="{@share}"
+    class.played={index < recital.progress.steps_done}
+    aria-current={if @is_next { "step" } else { "false" }}
+  >
     if @part is some(part) {
       <span
         class="bead"

@@ -3,13 +3,14 @@ import icons { Icon }
 import ../rules/cupboard { Piece }
 import ../rules/pitch
 import ../state/dinner
+import ../state/recital
 import ../state/song
 import ./glassware
 import ./instrument { Instrument }
 import ./jug { JugPlace, PourButton }
 
 pub view Table() {
-  <section class="table" aria-label="The table">
+  <section class="table" class.toasting={recital.is_finished} aria-label="The table">
     <glassware.Gradients/>
     for place, piece in dinner.pieces key place { <Place place={place} piece={piece}/> }
     <JugPlace/>
@@ -24,6 +25,7 @@ view Place(place: Int, piece: Piece) {
     id="glass-{place + 1}"
     role="group"
     aria-label={piece.label}
+    style.--place="{place}"
     style.--hue="{piece.hue}"
   >
     <Instrument place={place} piece={piece}/>

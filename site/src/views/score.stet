@@ -5,6 +5,7 @@ import ../rules/plan { Trouble, max_shift }
 import ../rules/songbook { songs }
 import ../rules/water { total_drops }
 import ../state/pouring
+import ../state/recital
 import ../state/song
 import ./melody { Melody }
 
@@ -15,6 +16,14 @@ pub view Score() {
         for number, tune in songs key number { <option value="{number}">{tune.title}</option> }
       </select>
       <KeyPicker/>
+      <button
+        class="ghost icon"
+        aria-label="Start over"
+        disabled={not recital.has_begun}
+        on.click={recital.start_over()}
+      >
+        <Icon name={icons.rotate_ccw}/>
+      </button>
       <button disabled={pouring.errand is none} on.click={pouring.pour_to_lines()}>
         <Icon name={icons.droplets}/>"Pour for me"
       </button>

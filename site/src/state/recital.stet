@@ -1,0 +1,41 @@
+// The player's way through the tune.
+import ../rules/progress { Progress }
+import ./playing
+import ./song
+
+pub var progress = Progress {}
+
+pub live step = @progress.next_step(song.tune, song.plan)
+
+pub live part = if @step is some(index) {
+  song.plan.part_for(song.tune.steps[index].note)
+} else {
+  none
+}
+
+pub live has_begun = @progress.steps_done > 0
+pub live is_finished = @has_begun and @step is none
+
+pub fn hear(pitches: [Int], seconds: F64) {
+  if @is_finished { return }
+  @progress.hear(song.tune, song.plan, pitches, seconds)
+  if @is_finished { raise_a_toast() }
+}
+
+pub fn start_over() { @progress = Progress {} }
+
+task follow_the_tune {
+  restart on song.tune, song.plan
+
+  start_over()
+}
+
+action raise_a_toast() {
+  restart if running
+
+  await sleep(900ms)
+  for next in song.plan.parts.sorted_by(it => it.note) {
+    playing.clink(next.place)
+    await sleep(110ms)
+  }
+}
