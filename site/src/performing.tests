@@ -1,5 +1,5 @@
 import test_tabs { BrowserTab, css, open_tab, wait }
-import ./helpers { QuietSpeaker, advice, hold_key, on_glass, pour_to_lines }
+import ./helpers { QuietSpeaker, advice, glow, hold_key, on_glass, pour_to_lines }
 import ./sound/speaker { Speaker }
 
 with test_tabs, Speaker = QuietSpeaker {}
@@ -59,4 +59,46 @@ test "notes that have no glass are passed over" {
   pour_to_lines(tab)
   for key in ["8", "9", "8", "9", "8"] { hold_key(tab, key, 2s) }
   expect advice(tab) == "Bravo! You played every note that has a glass."
+}
+
+// The note of the loudest glass in the latest frame.
+fn loudest_note() -> Int {
+  calls = Speaker.sing.calls
+  loudest = calls[calls.size - 3..].max_by(call => call.args.tone) else panic("nothing was heard")
+  (69.0 + 12.0 * (loudest.args.hertz / 440.0).log2()).round().to_int_clamped(0, 127)
+}
+
+test "Listen plays the tune in time, without drying the player's finger or playing for her" {
+  tab = ready_for_au_clair()
+  tab.click("Listen")
+  var beats = List<Int>()
+  for _ in 0..16 {
+    wait(500ms)
+    beats.push(loudest_note())
+    wait(220ms)
+  }
+
+  expect beats == [77, 77, 77, 79, 81, 81, 79, 79, 77, 81, 79, 79, 77, 77, 77, 77]
+  wait(100ms)
+  expect tab.is_visible("Listen") and tab.count(css(".finger, .played")) == 0
+  expect tab.attribute(css(".wetness span"), "style")?.contains("100%") == true
+}
+
+test "Listen plays the glasses as they are, even out of tune" {
+  tab = open_tab("/")
+  tab.click("Listen")
+  wait(500ms)
+  expect loudest_note() == 73 and advice(tab).starts_with("These glasses are out of tune.")
+}
+
+test "listening ends when it's stopped, or another tune is chosen" {
+  tab = open_tab("/")
+  tab.set_frame_rate(10)
+  tab.type("Tune", "Ode to Joy")
+  tab.click("Listen")
+  wait(12s)
+  expect glow(tab, 6) > 0.5
+  if each(true, false) { tab.click("Stop") } else { tab.type("Tune", "Au clair de la lune") }
+  wait(12s)
+  expect tab.is_visible("Listen") and tab.count(css(".finger, .ringing")) == 0
 }

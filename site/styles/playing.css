@@ -55,6 +55,11 @@
   to { transform: scale(0.15); opacity: 0.1; }
 }
 
+.ghostly {
+  opacity: 0.7;
+  filter: saturate(0) brightness(1.5);
+}
+
 .nail {
   fill: #f6d5c4;
 }

@@ -37,25 +37,24 @@
 
 .melody {
   display: flex;
-  gap: 3px;
   margin: 0.3rem 0 0;
   padding: 0.3rem 0.3rem 0.1rem;
   overflow-x: auto;
   list-style: none;
-  scroll-padding-inline: 40%;
+  scroll-behavior: smooth;
   scrollbar-width: thin;
   scrollbar-color: #2b1d1655 transparent;
 
   li {
     display: flex;
-    flex: var(--halves) 0 0;
+    flex: var(--width) 0 calc(var(--width) * 1px);
     flex-direction: column;
     justify-content: space-between;
-    min-width: max-content;
-    max-width: calc(var(--halves) * 3.5rem);
+    min-width: 0;
+    max-width: calc(var(--width) * 1.6px);
     height: 5.3rem;
     margin: 0;
-    padding-top: calc((1 - var(--height)) * 2.2rem);
+    padding: calc((1 - var(--height)) * 2.2rem) 3px 0 0;
   }
 }
 
@@ -108,6 +107,14 @@
   background: #fff9ec;
 
   &:hover:enabled { background: #fff; }
+}
+
+.listen {
+  min-width: 6rem;
+  background: #7a1f2e;
+  color: var(--cream);
+
+  &:hover:enabled { background: #93283a; }
 }
 
 .melody .played {

@@ -5,11 +5,15 @@ import ./stroke { Stroke, ease, easy_speed, ramp }
 const build_seconds = 0.8
 const linger_seconds = 1.6
 
+// The ghost has a practiced touch, so that short notes can be heard.
+const ghost_build_seconds = 0.2
+
 const turns_until_dry = 36.0
 const squeaks_below = 0.25
 
-// What's moving a finger. One that's held down by a key circles by itself.
-pub type Owner = pointer(id: Int) | keyboard(code: Text)
+// What's moving a finger. One that's held down by a key circles by itself, and so does the ghost's,
+// which is the page's own and never dries.
+pub type Owner = pointer(id: Int) | keyboard(code: Text) | ghost
 
 pub data Finger { owner: Owner, place: Int, stroke: Stroke }
 
@@ -38,9 +42,10 @@ pub fn Rims.finger_at(self, place: Int) -> Finger? {
   @fingers.first_where(finger => finger.place == place)
 }
 
-// The glasses that are being made to sing, as opposed to those that are only ringing on.
+// The glasses that the player is making sing, as opposed to those that are only ringing on.
 pub fn Rims.places_played(self) -> List<Int> {
   @fingers
+    .filter(finger => finger.owner != :ghost)
     .filter(finger => finger.stroke.grip() > 0.0 and @voices[finger.place].is_singing())
     .map(finger => finger.place)
 }
@@ -48,6 +53,12 @@ pub fn Rims.places_played(self) -> List<Int> {
 // A rim has room for one finger, so a new one takes over from any that's there.
 pub fn Rims.touch(edit self, take finger: Finger) {
   @fingers.retain(other => other.owner != finger.owner and other.place != finger.place)
+
+  // The ghost damps the glasses between notes, to keep the melody clear.
+  if finger.owner == :ghost {
+    for edit voice in @voices { voice.tone *= 0.55 }
+  }
+
   @fingers.push(finger)
 }
 
@@ -67,19 +78,26 @@ pub fn Rims.advance(edit self, seconds: F64) {
   for edit finger in @fingers {
     if finger.owner is not :pointer(_) { finger.stroke.turn(easy_speed * seconds) }
     finger.stroke.advance(seconds)
-    fastest = max(fastest, finger.stroke.speed.abs())
+    if finger.owner != :ghost { fastest = max(fastest, finger.stroke.speed.abs()) }
   }
 
   @wetness = max(0.0, @wetness - fastest * seconds / turns_until_dry)
   for place in 0..@voices.size {
     drive = @drive_at(place)
-    @voices[place].follow(drive, seconds)
+    build = if @finger_at(place)?.owner is some(:ghost) {
+      ghost_build_seconds
+    } else {
+      build_seconds
+    }
+
+    @voices[place].follow(drive, build, seconds)
   }
 }
 
 // The sound that a glass would settle at, if its finger went on as it's going now.
 fn Rims.drive_at(self, place: Int) -> Voice {
   finger = @finger_at(place) else return Voice {}
+  if finger.owner == :ghost { return Voice { tone: 1.0 } }
   dryness = ramp(@wetness, squeaks_below, 0.0)
   Voice {
     tone: finger.stroke.grip() * (1.0 - 0.85 * dryness),
@@ -87,8 +105,8 @@ fn Rims.drive_at(self, place: Int) -> Voice {
   }
 }
 
-fn Voice.follow(edit self, drive: Voice, seconds: F64) {
-  lag = if drive.tone > @tone { build_seconds } else { linger_seconds }
+fn Voice.follow(edit self, drive: Voice, build: F64, seconds: F64) {
+  lag = if drive.tone > @tone { build } else { linger_seconds }
   @tone = settle(@tone, drive.tone, seconds / lag)
   @squeak = settle(@squeak, drive.squeak, seconds / 0.04)
 }

@@ -2,6 +2,7 @@
 import ../rules/pitch
 import ../rules/stroke { Pace }
 import ../state/dinner
+import ../state/listening
 import ../state/playing
 import ../state/pouring
 import ../state/recital
@@ -12,7 +13,13 @@ const empty_jug = "The jug is empty. Hold − to take water from a glass that ca
 
 pub view Advice() {
   <p class="advice" class.bravo={recital.is_finished} role="status">
-    {on_pouring() else on_finishing() else on_technique() else next_thing_to_do()}
+    {
+      on_pouring()
+        else on_listening()
+        else on_finishing()
+        else on_technique()
+        else next_thing_to_do()
+    }
   </p>
 }
 
@@ -31,8 +38,14 @@ fn on_pouring() -> Text? {
   if dinner.water.jug == 0 { empty_jug } else { none }
 }
 
+fn on_listening() -> Text? {
+  if listening.step is none { return none }
+  if song.plan.parts.all(part => song.is_tuned(part)) { return "This is how it goes." }
+  "These glasses are out of tune. Pour to the lines, and listen again."
+}
+
 fn on_technique() -> Text? {
-  finger = try playing.rims.fingers.last()
+  finger = try playing.rims.fingers.last_where(it => it.owner != :ghost)
   if playing.rims.is_drying() { return dry_finger }
   on_pace(finger.stroke.pace())
 }

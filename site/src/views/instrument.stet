@@ -3,8 +3,10 @@ import math { tau }
 import ../rules/cupboard { Piece }
 import ../rules/pitch
 import ../rules/plan { Part }
+import ../rules/rims { Finger }
 import ../rules/shape { Ring }
 import ../state/dinner
+import ../state/listening
 import ../state/playing
 import ../state/pouring
 import ../state/recital
@@ -55,8 +57,8 @@ pub view Instrument(place: Int, piece: Piece) {
       <g class="ringing" opacity={@tone.to_fixed(2)}><Ringing piece={piece} drops={@drops}/></g>
     }
     if playing.rims.finger_at(place) is some(finger) {
-      <Fingertip rim={@rim} angle={finger.stroke.angle} squeak={playing.rims.voices[place].squeak}/>
-    } else if @is_next {
+      <Fingertip rim={@rim} finger={finger} squeak={playing.rims.voices[place].squeak}/>
+    } else if @is_next and listening.step is none {
       <Cue rim={@rim}/>
     }
     if pouring.pour is some(pour) and pour.place == place {
@@ -106,11 +108,15 @@ view Cue(rim: Ring) {
   />
 }
 
-view Fingertip(rim: Ring, angle: F64, squeak: F64) {
-  live x = rim.radius * (angle * tau).cos()
-  live y = rim.radius * flattening * (angle * tau).sin() - rim.height
+view Fingertip(rim: Ring, finger: Finger, squeak: F64) {
+  live x = rim.radius * (finger.stroke.angle * tau).cos()
+  live y = rim.radius * flattening * (finger.stroke.angle * tau).sin() - rim.height
 
-  <g class="finger" transform="translate({@x.to_fixed(1)} {@y.to_fixed(1)})">
+  <g
+    class="finger"
+    class.ghostly={finger.owner == :ghost}
+    transform="translate({@x.to_fixed(1)} {@y.to_fixed(1)})"
+  >
     <g transform="rotate(24)">
       <path fill="url(#skin)" d="M -11 -70 L -9 -8 C -9 6 9 6 9 -8 L 12 -70 Z"/>
       <path class="nail" d="M -5.5 -18 Q 0 -23 5.5 -18 V -7 C 5.5 1 -5.5 1 -5.5 -7 Z"/>

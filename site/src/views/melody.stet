@@ -3,20 +3,32 @@
 import ../rules/pitch
 import ../rules/tune { Step }
 import ../state/dinner
+import ../state/listening
 import ../state/recital
 import ../state/song
+
+live current = if listening.step is none { recital.step } else { listening.step }
+
+// In pixels. The beads stretch if there's room for the whole tune, and otherwise the row scrolls.
+fn width_of(step: Step) -> Int { max(58, 32 * step.halves) }
 
 pub view Melody() {
   live lowest = song.tune.notes().min() else 0
   live compass = max((song.tune.notes().max() else 0) - @lowest, 7)
 
+  // Scrolling a bead into view could move the whole page, and a rim from under a finger.
   task keep_up {
-    restart on recital.step
+    restart on @current
 
-    if recital.step is some(index) { Window.scroll_into_view("step-{index}") }
+    index = @current else return
+    Window.scroll(
+      "melody",
+      song.tune.steps[..(index - 1).clamp(0, song.tune.steps.size)].sum(width_of),
+      0,
+    )
   }
 
-  <ol class="melody" aria-label="The notes" tabindex="0">
+  <ol id="melody" class="melody" aria-label="The notes" tabindex="0">
     for index, step in song.tune.steps key index {
       <Bead index={index} step={step} height={F64(step.note - @lowest) / F64(@compass)}/>
     }
@@ -25,12 +37,11 @@ pub view Melody() {
 
 view Bead(index: Int, step: Step, height: F64) {
   live part = song.plan.part_for(step.note)
-  live is_next = recital.step == index
-  live share = if @is_next { recital.progress.share } else { 0.0 }
+  live is_next = @current == index
+  live share = if recital.step == index { recital.progress.share } else { 0.0 }
 
   <li
-    id="step-{index}"
-    style.--halves="{step.halves}"
+    style.--width="{width_of(step)}"
     style.--height="{height}"
     style.--share="{@share}"
     class.played={index < recital.progress.steps_done}

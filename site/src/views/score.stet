@@ -4,6 +4,7 @@ import ../rules/pitch { Note }
 import ../rules/plan { Trouble, max_shift }
 import ../rules/songbook { songs }
 import ../rules/water { total_drops }
+import ../state/listening
 import ../state/pouring
 import ../state/recital
 import ../state/song
@@ -27,10 +28,24 @@ pub view Score() {
       <button disabled={pouring.errand is none} on.click={pouring.pour_to_lines()}>
         <Icon name={icons.droplets}/>"Pour for me"
       </button>
+      <ListenButton/>
     </div>
     <Melody/>
     if song.trouble is some(trouble) { <Warning trouble={trouble}/> }
   </section>
+}
+
+view ListenButton() {
+  live is_playing = listening.step is not none
+
+  <button
+    class="primary listen"
+    disabled={song.plan.parts.is_empty()}
+    on.click={if @is_playing { listening.stop() } else { listening.start() }}
+  >
+    <Icon name={if @is_playing { icons.square } else { icons.play }}/>
+    if @is_playing { "Stop" } else { "Listen" }
+  </button>
 }
 
 view KeyPicker() {

@@ -1,0 +1,33 @@
+// The page plays the tune itself, on the glasses as they're tuned now.
+import ./playing
+import ./song
+
+const half_beat = 360ms
+
+pub var step: Int? = none
+
+pub fn start() { @step = 0 }
+
+pub fn stop() {
+  @step = none
+  playing.lift(:ghost)
+}
+
+task play {
+  run while @step is not none
+
+  for index, next in copy song.tune.steps {
+    @step = index
+    playing.lift(:ghost)
+    if song.plan.part_for(next.note) is some(part) { playing.circle(:ghost, part.place) }
+    await sleep(half_beat * next.halves)
+  }
+
+  stop()
+}
+
+task stop_for_another_tune {
+  restart on song.tune, song.plan
+
+  stop()
+}
