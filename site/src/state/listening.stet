@@ -6,15 +6,18 @@ const half_beat = 360ms
 
 pub var step: Int? = none
 
-pub fn start() { @step = 0 }
-
 pub fn stop() {
+  start.stop()
+  rest()
+}
+
+fn rest() {
   @step = none
   playing.lift(:ghost)
 }
 
-task play {
-  run while @step is not none
+pub action start() {
+  skip if running
 
   for index, next in copy song.tune.steps {
     @step = index
@@ -23,7 +26,7 @@ task play {
     await sleep(half_beat * next.halves)
   }
 
-  stop()
+  rest()
 }
 
 task stop_for_another_tune {
