@@ -109,7 +109,7 @@
   &:hover:enabled { background: #fff; }
 }
 
-.listen {
+.score .primary {
   min-width: 6rem;
   background: #7a1f2e;
   color: var(--cream);
@@ -124,4 +124,26 @@
 .melody [aria-current="step"] .bead {
   background-image: linear-gradient(90deg, #fffdf5 calc(var(--share) * 100%), transparent 0);
   box-shadow: 0 0 0 2px var(--ink);
+}
+
+.composer {
+  background: var(--cream);
+
+  h2 { font: italic 1.6rem var(--serif); }
+
+  textarea {
+    min-height: 5rem;
+    max-height: 12rem;
+    font-family: monospace;
+  }
+}
+
+.notation {
+  display: grid;
+  grid-template-columns: max-content 1fr;
+  gap: 0.2rem 1rem;
+  font-size: 0.85rem;
+
+  dt { font-family: monospace; font-weight: 700; color: #7a1f2e; }
+  dd { margin: 0; }
 }

@@ -1,13 +1,26 @@
 // The tune that's chosen, and the plan for playing it on these glasses.
+import json { Json }
+import storage
 import ../rules/pitch
 import ../rules/plan { Part, Plan, max_shift, nearest_shift }
 import ../rules/songbook { songs }
+import ../rules/tune { Tune, parse }
 import ./dinner
 
-pub var choice = 0
+// The player's own tune, as she typed it.
+pub data Manuscript { title: Text = "", notes: Text = "" }
+pub Manuscript is Json
+
+live saved = storage.slot("own-tune", Manuscript {})
+pub live manuscript = @saved.value
+pub live book = songs_with(@manuscript)
+
+var wanted = 0
 pub var shift = 0
 
-live written = songs[@choice]
+// Her own tune may vanish while it's chosen, if the browser's storage is cleared.
+pub live choice = if @wanted < @book.size { @wanted } else { 0 }
+live written = @book[@choice]
 
 // The notation leaves more than `max_shift` free at each end of the scale.
 pub live tune = @written.transposed(@shift) else panic("the tune is off the scale")
@@ -15,8 +28,19 @@ pub live plan = Plan(dinner.glasses, @tune.notes())
 pub live trouble = @plan.trouble(dinner.glasses)
 pub live better_shift = nearest_shift(dinner.glasses, @written, @shift)
 
+fn songs_with(own: Manuscript) -> List<Tune> {
+  title = if own.title.is_blank() { "My tune" } else { own.title.trim() }
+  parsed = parse(title, own.notes) catch _ { return songs }
+  songs + [parsed]
+}
+
+pub fn write(own: Manuscript) {
+  @saved.set(own)
+  choose(songs.size)
+}
+
 pub fn choose(number: Int) {
-  @choice = number
+  @wanted = number
   transpose_to(0)
 }
 

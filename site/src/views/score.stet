@@ -1,21 +1,25 @@
 // The sheet that has the tune on it, and the controls for choosing one.
 import icons { Icon }
+import ../rules/cupboard { places }
 import ../rules/pitch { Note }
 import ../rules/plan { Trouble, max_shift }
-import ../rules/songbook { songs }
 import ../rules/water { total_drops }
 import ../state/listening
 import ../state/pouring
 import ../state/recital
 import ../state/song
+import ./composer { Composer }
 import ./melody { Melody }
 
 pub view Score() {
+  var is_composing = false
+
   <section class="score light" aria-label="The tune">
     <div class="tools">
       <select aria-label="Tune" value={song.choice} on.change={song.choose(value)}>
-        for number, tune in songs key number { <option value="{number}">{tune.title}</option> }
+        for number, tune in song.book key number { <option value="{number}">{tune.title}</option> }
       </select>
+      <button on.click={@is_composing = true}><Icon name={icons.feather}/>"Write a tune"</button>
       <KeyPicker/>
       <button
         class="ghost icon"
@@ -32,6 +36,7 @@ pub view Score() {
     </div>
     <Melody/>
     if song.trouble is some(trouble) { <Warning trouble={trouble}/> }
+    if @is_composing { <Composer on.close={@is_composing = false}/> }
   </section>
 }
 
@@ -39,7 +44,7 @@ view ListenButton() {
   live is_playing = listening.step is not none
 
   <button
-    class="primary listen"
+    class="primary"
     disabled={song.plan.parts.is_empty()}
     on.click={if @is_playing { listening.stop() } else { listening.start() }}
   >
@@ -91,6 +96,11 @@ fn describe_shift(semitones: Int) -> Text {
 }
 
 fn explain(trouble: Trouble) -> Text {
+  count = song.tune.notes().size
+  if count > places {
+    return "This tune has {count} different notes, and there are only {places} glasses."
+  }
+
   match trouble {
     :out_of_reach(notes) => "No glass here can reach {names(notes)}."
     :too_few_glasses(notes) => "Every glass that reaches {names(notes)} is needed for another note."

@@ -1,0 +1,62 @@
+// The dialog in which the player writes a tune of her own.
+import widgets/dialog
+import ../rules/tune { Misprint }
+import ../state/song { Manuscript }
+
+// The draft outlasts the dialog, so a stray Escape loses nothing.
+var draft = song.manuscript
+
+live verdict = check_draft()
+
+type Verdict = readable(steps: Int, notes: Int) | unreadable(Misprint)
+
+fn check_draft() -> Verdict {
+  parsed = tune.parse(@draft.title, @draft.notes) catch misprint { return :unreadable(misprint) }
+  :readable(parsed.steps.size, parsed.notes().size)
+}
+
+pub view Composer(on.close) {
+  fn submit() {
+    if @verdict is :unreadable(_) { return }
+    song.write(@draft)
+    on.close()
+  }
+
+  <dialog.Dialog class="composer" aria-label="Write a tune" on.close={on.close()}>
+    <form on.submit={submit()}>
+      <h2>"Write a tune"</h2>
+      <label>"Title" <input value={edit @draft.title} maxlength="60" placeholder="My tune"/></label>
+      <label>
+        "Notes"
+        <textarea
+          value={edit @draft.notes}
+          placeholder="E D C D | E E E- | D D D- | E G G-"
+          spellcheck="false"
+          autofocus
+        ></textarea>
+      </label>
+      <p class="verdict" role="status">{describe(@verdict)}</p>
+      <dl class="notation">
+        <dt>"C D E"</dt><dd>"Notes of one beat, with spaces between"</dd>
+        <dt>"F# Bb"</dt><dd>"A sharp and a flat"</dd>
+        <dt>"G4 C6"</dt><dd>"The octaves below and above the usual, which is 5"</dd>
+        <dt>"C- C--"</dt><dd>"Two beats and three beats"</dd>
+        <dt>"C/ C."</dt><dd>"Half a beat, and a beat and a half"</dd>
+      </dl>
+      <footer>
+        <button type="button" on.click={on.close()}>"Close"</button>
+        <button class="primary" disabled={@verdict is :unreadable(_)}>"Draw the lines"</button>
+      </footer>
+    </form>
+  </dialog.Dialog>
+}
+
+fn describe(found: Verdict) -> Text {
+  match found {
+    :readable(steps, notes) =>
+      "That’s {steps.with_noun("note", "notes")}, for {notes.with_noun("glass", "glasses")}."
+    :unreadable(:blank) => "Type some notes. Each different one needs a glass."
+    :unreadable(:too_long) => "A tune can have up to {tune.max_steps} notes."
+    :unreadable(:not_a_note(word)) => "“{word.first_bytes(20)}” isn’t a note."
+  }
+}

@@ -1,0 +1,80 @@
+import test_tabs { BrowserTab, css, open_tab, role }
+import ./helpers { QuietSpeaker, pour_to_lines }
+import ./sound/speaker { Speaker }
+
+with test_tabs, Speaker = QuietSpeaker {}
+
+fn write(tab: BrowserTab, notes: Str) {
+  tab.click("Write a tune")
+  tab.type("Notes", notes)
+  tab.click("Draw the lines")
+}
+
+test "a tune of the player's own is planned, and is still there after a reload" {
+  tab = open_tab("/")
+  write(tab, "g4 C E6- C")
+  expect tab.texts(css(".bead")) == ["1 G4", "2 C5", "9 E6", "2 C5"]
+  expect tab.value("Tune") == "8"
+  pour_to_lines(tab)
+  expect tab.texts(css(".fill-line.tuned")) == ["G4", "C5", "E6"]
+  tab.reload()
+  tab.type("Tune", "My tune")
+  expect tab.count(css(".bead")) == 4
+  tab.click("Write a tune")
+  expect tab.value("Notes") == "g4 C E6- C"
+}
+
+test "a misprint is named, typing plays nothing, and closing keeps the draft" {
+  tab = open_tab("/")
+  tab.click("Write a tune")
+  expect tab.is_disabled("Draw the lines")
+  tab.type("Notes", "C5 D5 C5")
+  expect tab.texts(css(".verdict")) == ["That’s 3 notes, for 2 glasses."]
+  tab.type("Notes", "C5 H")
+  tab.key_down("5")
+  expect tab.count(css(".finger")) == 0
+  tab.key_up("5")
+  tab.type("Notes", "C5 H5")
+  expect tab.texts(css(".verdict")) == ["“H5” isn’t a note."] and tab.is_disabled("Draw the lines")
+  tab.press("escape")
+  expect tab.count(role(:dialog)) == 0 and tab.count(css(".bead")) == 14
+  tab.click("Write a tune")
+  expect tab.value("Notes") == "C5 H5"
+}
+
+test "the page says why a tune doesn't fit" {
+  (notes, reason) = each(
+    ("F4 G4 G4", "Every glass that reaches F4 is needed for another note."),
+    ("C2 D2 C7", "No glass here can reach C2, D2 or C7. No other key suits these glasses either."),
+    (
+      "C C# D D# E F F# G G# A",
+      "This tune has 10 different notes, and there are only 9 glasses. No other key suits these glasses either.",
+    ),
+  )
+  tab = open_tab("/")
+  write(tab, notes)
+  expect tab.texts(css(".trouble p")) == [reason]
+}
+
+test "a tune can be played even if it can't be saved" {
+  tab = open_tab("/")
+  tab.set_storage_full(true)
+  write(tab, "C D")
+  expect tab.texts(css(".bead")) == ["2 C5", "3 D5"]
+}
+
+test "the page falls back to its first tune if the saved one is spoiled" {
+  tab = open_tab("/")
+  write(tab, "C D")
+  tab.store(:local, "own-tune", `{"notes": "nonsense"}`)
+  expect tab.count(css(".bead")) == 14 and tab.value("Tune") == "0"
+}
+
+test "saved text that isn't JSON is ignored" {
+  tab = open_tab("/")
+  write(tab, "C D")
+  tab.store(:local, "own-tune", "[[[")
+  expect tab.count(css(".bead")) == 2
+  tab.reload()
+  expect tab.count(css(".bead")) == 14 and tab.count(css("option")) == 8
+}
