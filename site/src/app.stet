@@ -1,7 +1,9 @@
 // A table of wineglasses, to tune with water and play with a wet finger.
 import icons { Icon }
+import widgets/tooltips
 import ./sound/speaker { Speaker }
 import ./sound/web_speaker { WebSpeaker }
+import ./state/dinner
 import ./state/playing
 import ./views/advice { Advice }
 import ./views/finger_bowl { FingerBowl }
@@ -21,6 +23,9 @@ view Page() {
   >
     <header>
       <h1>"A Table of Glasses"</h1>
+      <button class="ghost" aria-label="Other glasses" on.click={dinner.change_glasses()}>
+        <Icon name={icons.shuffle}/><span class="wide-only">"Other glasses"</span>
+      </button>
       <SoundButton/>
     </header>
     <Score/>
@@ -38,6 +43,7 @@ view Page() {
         " to dip."
       </p>
     </footer>
+    <tooltips.Tooltips/>
   </main>
 }
 

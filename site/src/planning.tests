@@ -1,5 +1,5 @@
-import test_tabs { css, open_tab, role }
-import ./helpers { QuietSpeaker, number_in, on_glass }
+import test_tabs { css, open_tab, wait }
+import ./helpers { QuietSpeaker, drops_in, number_in, on_glass, tally }
 import ./sound/speaker { Speaker }
 
 with test_tabs, Speaker = QuietSpeaker {}
@@ -50,4 +50,20 @@ test "a key that's out of reach is explained, and one that fits is offered" {
   tab.click("Move it 2 semitones down")
   expect tab.count(css(".trouble")) == 0
   expect tab.texts(css(".fill-line")) == ["B5", "C♯6", "E♭6"]
+}
+
+test "other glasses share the same water and get new lines, even in the middle of a pour" {
+  tab = open_tab("/")
+  for _ in 0..3 {
+    before = List.filled_by(9, place => tab.name_of(on_glass(place + 1, "")))
+    tab.click("Pour for me")
+    wait(1s)
+    tab.click("Other glasses")
+    wait(20s)
+    expect List.filled_by(9, place => tab.name_of(on_glass(place + 1, ""))) != before
+    expect tab.texts(css(".fill-line.tuned")).sorted() == ["A5", "C5", "D5", "E5", "F5", "G5"]
+    poured = List.filled_by(9, place => drops_in(tab, place + 1)).sum()
+    expect tally(tab) == "{750 - poured} in the jug {poured} in the glasses 750 drops in all"
+    tab.click("Other glasses")
+  }
 }

@@ -16,3 +16,9 @@ fn after_dinner(laid: Setting) -> Water {
 }
 
 pub fn pour(place: Int, drops: Int) -> Int { @water.pour(place, drops) }
+
+// This always picks a different setting. The old glasses' water goes back through the jug.
+pub fn change_glasses() {
+  @setting = (@setting + 1 + Random.below(cupboard.settings - 1)) % cupboard.settings
+  @water = after_dinner(@setting)
+}

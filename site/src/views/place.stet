@@ -1,6 +1,7 @@
 // The row of glasses, each with a card that says how it's tuned, and then the jug.
 import icons { Icon }
 import ../rules/cupboard { Piece }
+import ../rules/glass { Glass }
 import ../rules/pitch
 import ../state/dinner
 import ../state/recital
@@ -29,7 +30,7 @@ view Place(place: Int, piece: Piece) {
     style.--hue="{piece.hue}"
   >
     <Instrument place={place} piece={piece}/>
-    <div class="place-card">
+    <div class="place-card" data-tip="{piece.label}, {range_of(piece.glass())}">
       <span class="seal">"{place + 1}"</span>
       <Sounding cents={dinner.water.pitch_at(place)}/>
       <Task place={place} drops={@drops}/>
@@ -42,6 +43,10 @@ view Place(place: Int, piece: Piece) {
       </div>
     </div>
   </div>
+}
+
+fn range_of(glass: Glass) -> Text {
+  "from {pitch.name(glass.highest / 100)} down to {pitch.name(glass.lowest().ceil_div(100))}"
 }
 
 // The note that a glass sounds now, and how many cents sharp or flat it is.

@@ -24,6 +24,7 @@ pub view Score() {
       <button
         class="ghost icon"
         aria-label="Start over"
+        data-tip="Start over"
         disabled={not recital.has_begun}
         on.click={recital.start_over()}
       >
@@ -58,6 +59,7 @@ view KeyPicker() {
     <button
       class="ghost icon"
       aria-label="A semitone lower"
+      data-tip="A semitone lower"
       disabled={song.shift == -max_shift}
       on.click={song.transpose_to(song.shift - 1)}
     >
@@ -69,6 +71,7 @@ view KeyPicker() {
     <button
       class="ghost icon"
       aria-label="A semitone higher"
+      data-tip="A semitone higher"
       disabled={song.shift == max_shift}
       on.click={song.transpose_to(song.shift + 1)}
     >
