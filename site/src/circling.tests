@@ -1,7 +1,8 @@
 import test_tabs { css, open_tab, wait }
-import ./helpers { advice, circle_goblet, glow, hold_key, on_glass }
+import ./helpers { QuietSpeaker, advice, circle_goblet, glow, hold_key, on_glass }
+import ./sound/speaker { Speaker }
 
-with test_tabs
+with test_tabs, Speaker = QuietSpeaker {}
 
 test "circling a rim makes it ring, and it rings on while another is started" {
   set_time_limit(120s)
@@ -66,5 +67,13 @@ test "the browser's own shortcuts don't play" {
   tab = open_tab("/")
   tab.key_down("ctrl")
   tab.key_down("4")
+  expect tab.count(css(".finger")) == 0
+}
+
+test "a key that's let go after a dialog has opened doesn't stick" {
+  tab = open_tab("/")
+  tab.key_down("4")
+  tab.click("Write a tune")
+  tab.key_up("4")
   expect tab.count(css(".finger")) == 0
 }

@@ -1,7 +1,7 @@
 .table {
   display: grid;
   grid-template-columns: repeat(10, minmax(0, 1fr));
-  width: min(100% - 1.5rem, max(58rem, 300vh - 70rem), 104rem);
+  width: min(100% - 1.5rem, max(66rem, 300vh - 62rem), 104rem);
   margin: auto auto 0;
   padding-top: 1.5rem;
   isolation: isolate;
@@ -11,6 +11,7 @@
 }
 
 .place {
+  container-type: inline-size;
   position: relative;
   display: flex;
   flex-direction: column;
@@ -40,6 +41,7 @@
 .place-card {
   position: relative;
   display: grid;
+  grid-template-columns: minmax(0, 1fr);
   justify-items: center;
   width: min(88%, 7.5rem);
   margin-top: 0.5rem;

@@ -54,7 +54,7 @@ table on_pace(pace: Pace) -> Str {
   :still    => "Keep holding, and move in circles round the rim."
   :too_slow => "A little faster: about one circle a second."
   :too_fast => "Gently! About one circle a second."
-  :uneven   => "Round and round, at an even speed…"
+  :uneven   => "Go right round the rim, at an even speed."
   :steady   => "That’s it. Keep it steady."
 }
 

@@ -98,12 +98,12 @@ view Ringing(piece: Piece, drops: Int) {
 }
 
 view Cue(rim: Ring) {
-  live x = rim.radius + 8.0
-  live y = @x * flattening
+  live x = rim.radius + 11.0
+  live y = rim.radius * flattening + 9.0
 
   <path
     class="cue"
-    transform="translate(0 {-rim.height - 18.0})"
+    transform="translate(0 {-rim.height})"
     d="M {-0.6 * @x} {0.8 * @y} A {@x} {@y} 0 1 1 0 {@y} m 8 -6 l -8 6 l 9 5"
   />
 }

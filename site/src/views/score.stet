@@ -19,7 +19,9 @@ pub view Score() {
       <select aria-label="Tune" value={song.choice} on.change={song.choose(value)}>
         for number, tune in song.book key number { <option value="{number}">{tune.title}</option> }
       </select>
-      <button on.click={@is_composing = true}><Icon name={icons.feather}/>"Write a tune"</button>
+      <button aria-label="Write a tune" on.click={@is_composing = true}>
+        <Icon name={icons.feather}/><span class="wide-only">"Write a tune"</span>
+      </button>
       <KeyPicker/>
       <button
         class="ghost icon"
@@ -30,7 +32,7 @@ pub view Score() {
       >
         <Icon name={icons.rotate_ccw}/>
       </button>
-      <button disabled={pouring.errand is none} on.click={pouring.pour_to_lines()}>
+      <button class="pour-all" disabled={pouring.errand is none} on.click={pouring.pour_to_lines()}>
         <Icon name={icons.droplets}/>"Pour for me"
       </button>
       <ListenButton/>
