@@ -1,5 +1,5 @@
 import test_tabs { css, open_tab }
-import ./helpers { on_glass, pour_to_lines }
+import ./helpers { drops_in, hold_key, on_glass, pour_to_lines, tally }
 
 with test_tabs
 
@@ -23,5 +23,19 @@ test "the whole table fits on the screen, and nothing spills out of a card" {
     tab.resize(width, height)
     expect not tab.overflows_horizontally(css("html, .place-card, .tools"))
     expect tab.bounding_box(css("main")).height <= F64(height)
+  }
+}
+
+test "with real sound, whatever is pressed, the drops that are shown add up" {
+  set_time_limit(120s)
+  tab = open_tab("/")
+  tab.set_frame_rate(10)
+  hold_key(tab, "3", 1s)
+  tab.click("Listen")
+  tab.click("Pour for me")
+  for _ in 0..4 {
+    tab.run_random_steps(15)
+    poured = List.filled_by(9, place => drops_in(tab, place + 1)).sum()
+    expect tally(tab) == "{750 - poured} in the jug {poured} in the glasses 750 drops in all"
   }
 }

@@ -1,3 +1,4 @@
+import ./pitch
 import ./plan { Plan }
 import ./songbook { songs }
 import ./water
@@ -22,5 +23,15 @@ test "every song can be played on every table, in some key" {
 test "the jug fills no more than half of any table" {
   for setting in 0..settings {
     expect glasses_of(setting).sum(glass => glass.capacity) >= 2 * water.total_drops
+  }
+}
+
+test "a glass counts as reaching just the notes that it can be brought in tune with" {
+  for piece in Piece.all {
+    glass = piece.glass()
+    pitches = List.filled_by(glass.capacity + 1, drops => glass.pitch_with(drops))
+    for note in 60..96 {
+      expect glass.reaches(note) == pitches.any(cents => pitch.is_in_tune(cents, note))
+    }
   }
 }

@@ -40,6 +40,12 @@ proof fn quotients_are_close(less: Int, more: Int, divisor: Int) {
 
 pub fn Glass.reaches(self, note: Note) -> Bool { @lowest() <= pitch.of(note) <= @highest }
 
+// A glass isn't ruled out for a note that some amount of water would give it.
+pub proof fn reaches_what_it_sounds(glass: Glass, drops: Int, note: Note) {
+  require 0 <= drops <= glass.capacity
+  claim if glass.pitch_with(drops) == note * 100 { glass.reaches(note) }
+}
+
 // The number of drops that brings the glass closest to a note.
 pub fn Glass.fill_line(self, note: Note) -> Int {
   claim 0 <= result <= @capacity

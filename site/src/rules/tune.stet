@@ -62,6 +62,10 @@ fn parse_length(marks: [u8]) -> Int? {
 // Each different note once, with those that are played most often first.
 pub fn Tune.notes(self) -> List<Note> {
   claim every step in @steps { result.has(step.note) }
+  claim every note in result { @steps.any(step => step.note == note) }
+  claim every i, note in result {
+    every earlier in 0..i { result[earlier] != note }
+  }
 
   var notes = List<Note>()
   for step in @steps {
