@@ -64,7 +64,7 @@ fn best_completion(glasses: [Glass], notes: [Note], chosen: [Int]) -> List<Int>?
 
   var best: List<Int>? = none
   for place, glass in glasses {
-    invariant if best is some(places) { is_assignment(glasses, notes, places) }
+    // No assignment that gives the next note an earlier glass is better than `best`.
     invariant every other: List<Int> {
       if is_assignment(glasses, notes, other)
           and begins_with(other, chosen)

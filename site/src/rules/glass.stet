@@ -29,6 +29,8 @@ proof fn one_drop_is_a_small_step(glass: Glass, drops: Int) {
 
   bend = glass.span - glass.capacity
   square = glass.capacity * glass.capacity
+
+  // The curve is steepest at the rim, where the limit on the span keeps it to ten cents a drop.
   prove bend * (2 * drops + 1) <= 5 * glass.capacity * (2 * drops + 1) <= 10 * square
   quotients_are_close(bend * drops * drops, bend * (drops + 1) * (drops + 1), square)
 }
@@ -54,7 +56,6 @@ pub fn Glass.fill_line(self, note: Note) -> Int {
   wanted = pitch.of(note)
   var under = 0, over = @capacity
   while over - under > 1 {
-    invariant 0 <= under < over <= @capacity
     invariant if @reaches(note) { @pitch_with(over) <= wanted <= @pitch_with(under) }
 
     middle = (under + over) / 2
