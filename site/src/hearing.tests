@@ -34,3 +34,11 @@ test "the sound can be muted and brought back" {
   tab.click("Mute")
   expect Speaker.set_muted.calls.map(call => call.args.is_muted) == [true, false]
 }
+
+test "a dry finger's squeak is heard" {
+  tab = open_tab("/")
+  tab.set_frame_rate(10)
+  hold_key(tab, "1", 40s)
+  last = Speaker.sing.calls[Speaker.sing.calls.size - 1].args
+  expect last.squeak > 0.99 and last.tone < 0.2
+}

@@ -67,3 +67,13 @@ test "other glasses share the same water and get new lines, even in the middle o
     tab.click("Other glasses")
   }
 }
+
+test "a bead is as high and as long as its note" {
+  tab = open_tab("/")
+
+  // The first is a C of one beat, the fifth is the highest note, and the last is a C of two beats.
+  for (bead, width, height) in [(1, 64, 0), (5, 64, 1), (14, 128, 0)] {
+    style = tab.attribute(css(".melody li:nth-child({bead})"), "style") else ""
+    expect style.contains("--width: {width};") and style.contains("--height: {height};")
+  }
+}

@@ -130,3 +130,12 @@ test "a key that takes more water than there is still gets its lines, and says s
   pour_to_lines(tab)
   expect tab.count(css(".task.tuned")) == 6
 }
+
+test "the water in the jug falls as it's poured, and rises as it's taken back" {
+  tab = open_tab("/")
+  height = -number_in(tab, css("#jug .surface"), "cy")
+  hold_button(tab, "Pour into glass 1", 2s)
+  expect -number_in(tab, css("#jug .surface"), "cy") < height
+  hold_button(tab, "Take water from glass 1", 5s)
+  expect -number_in(tab, css("#jug .surface"), "cy") > height
+}
