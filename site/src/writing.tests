@@ -78,3 +78,15 @@ test "saved text that isn't JSON is ignored" {
   tab.reload()
   expect tab.count(css(".bead")) == 14 and tab.count(css("option")) == 8
 }
+
+test "the highest and lowest notes that can be written go two octaves further" {
+  (notes, button, bead) = each(
+    ("A7", "A semitone higher", "× A9"),
+    ("B#7", "A semitone higher", "× C10"),
+    ("Cb2", "A semitone lower", "× B-1"),
+  )
+  tab = open_tab("/")
+  write(tab, notes)
+  for _ in 0..24 { tab.click(button) }
+  expect tab.texts(css(".bead")) == [bead] and tab.is_disabled(button)
+}

@@ -1,7 +1,10 @@
-// Notes and pitches. A note is a MIDI number, so middle C is 60. A pitch is finer, and is counted
-// in cents, of which there are 100 to a note.
+// Notes and pitches. Notes are numbered as in MIDI, so middle C is 60. A pitch is finer, and is
+// counted in cents, of which there are 100 to a note.
 
-pub type Note = Int where 0 <= it <= 127
+// The scale goes a little past MIDI's, so that the highest written note can be moved two octaves
+// up.
+pub const highest_note = 132
+pub type Note = Int where 0 <= it <= highest_note
 
 // A pitch passes for a note if it's within this many cents of it.
 pub const tolerance = 12

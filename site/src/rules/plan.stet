@@ -2,11 +2,8 @@
 import ./assignment { assign, drops_needed, is_assignment }
 import ./glass { Glass }
 import ./pitch { Note }
-import ./tune { Tune }
+import ./tune { Shift, Written, max_shift }
 import ./water { total_drops }
-
-// How far a tune may be moved from its own key, in semitones.
-pub const max_shift = 24
 
 pub data Part { note: Note, place: Int, line: Int }
 
@@ -81,14 +78,13 @@ pub fn Plan.trouble(self, glasses: [Glass]) -> Trouble? {
 }
 
 // The shift that's closest to `from` at which the whole tune can be played.
-pub fn nearest_shift(glasses: [Glass], tune: Tune, from: Int) -> Int? {
+pub fn nearest_shift(glasses: [Glass], tune: Written, from: Shift) -> Shift? {
   shifts = List.filled_by(2 * max_shift + 1, i => i - max_shift)
   shifts.sorted_by(shift => (shift - from).abs()).first_where(shift => fits(glasses, tune, shift))
 }
 
-fn fits(glasses: [Glass], tune: Tune, shift: Int) -> Bool {
-  moved = tune.transposed(shift) else return false
-  notes = moved.notes()
+fn fits(glasses: [Glass], tune: Written, shift: Shift) -> Bool {
+  notes = tune.transposed(shift).notes()
   places = assign(glasses, notes) else return false
   drops_needed(glasses, notes, places) <= total_drops
 }

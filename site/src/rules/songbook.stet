@@ -1,7 +1,7 @@
 // The tunes that come with the page. All of them are in the public domain.
-import ./tune { Tune }
+import ./tune { Written }
 
-pub const songs: List<Tune> = [
+pub const songs: List<Written> = [
   song(
     "Twinkle, Twinkle, Little Star",
     "C C G G A A G- | F F E E D D C-",
@@ -47,6 +47,6 @@ pub const songs: List<Tune> = [
 ]
 
 // The songs are read when the page is built, so a misprint stops the build.
-fn song(title: Str, notes: Str, lyrics: Str) -> Tune {
+fn song(title: Str, notes: Str, lyrics: Str) -> Written {
   tune.parse(title, notes, lyrics: lyrics) catch _ { panic("a song has a misprint") }
 }

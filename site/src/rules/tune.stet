@@ -1,5 +1,5 @@
 // Tunes, and the way that they're written down, as in "C C G G A A G-".
-import ./pitch { Note }
+import ./pitch { Note, highest_note }
 
 pub const max_steps = 200
 
@@ -7,10 +7,22 @@ pub const max_steps = 200
 pub data Step { note: Note, halves: Int, syllable: Text = "" }
 pub data Tune { title: Text, steps: List<Step> }
 
+// How far a tune may be moved from its own key, in semitones.
+pub const max_shift = 24
+pub type Shift = Int where -max_shift <= it <= max_shift
+
+// A tune in its own key, which leaves room for every shift at both ends of the scale.
+pub type Written = Tune where it.steps.all(step => has_room(step.note))
+
+fn has_room(note: Note) -> Bool { max_shift <= note <= highest_note - max_shift }
+
 pub type Misprint = blank | too_long | not_a_note(word: Text)
 
 // `lyrics` has a syllable for each note, with spaces between them.
-pub fn parse(title: Str, notes: Str, lyrics: Str = "") -> Tune {
+pub fn parse(title: Str, notes: Str, lyrics: Str = "") -> Written {
+  claim never panics
+  claim if succeeds { 1 <= result.steps.size <= 200 }
+
   syllables = lyrics.words().list()
   var steps = List<Step>()
   for word in notes.replace("|", " ").replace(",", " ").words() {
@@ -75,12 +87,14 @@ pub fn Tune.notes(self) -> List<Note> {
   notes.sorted_by(note => -@steps.count(step => step.note == note))
 }
 
-// It's none if a note would fall off the end of the scale.
-pub fn Tune.transposed(self, semitones: Int) -> Tune? {
-  var steps = List<Step>()
-  for step in @steps {
-    steps.push(Step { ..step, note: try Note.of(step.note + semitones) })
+pub fn Written.transposed(self, shift: Shift) -> Tune {
+  claim never panics
+  claim result.title == @title and result.steps.size == @steps.size
+  claim every i, step in result.steps {
+    step.note == @steps[i].note + shift
+      and step.halves == @steps[i].halves
+      and step.syllable == @steps[i].syllable
   }
 
-  Tune { title: @title, steps }
+  Tune { title: @title, steps: @steps.map(step => Step { ..step, note: step.note + shift }) }
 }

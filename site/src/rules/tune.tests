@@ -40,5 +40,10 @@ test "the notes that are played most come first" {
 
 test "transposing keeps the rhythm and the words" {
   expect parse("", "C E-", lyrics: "tra la").transposed(2) == parse("", "D F#-", lyrics: "tra la")
-  expect parse("", "C").transposed(60) is none
+}
+
+test "the ends of the notation can be moved as far as any other note" {
+  tune = parse("", "Cb2 A7 B#7")
+  expect tune.transposed(24).notes() == [59, 129, 132]
+  expect tune.transposed(-24).notes() == [11, 81, 84]
 }

@@ -1,16 +1,16 @@
 import ./cupboard { Setting }
 import ./songbook { songs }
 
-type Shift = Int where -6 <= it <= 6
+type SmallShift = Int where -6 <= it <= 6
 
 test "wherever the water is, the errands bring every glass to its line if there's enough" (
   setting: Setting,
-  shift: Shift,
+  shift: SmallShift,
   song: u8,
   pours: [u8; 9],
 ) {
   glasses = cupboard.glasses_of(setting)
-  tune = songs[Int(song) % songs.size].transposed(shift) else panic("the shift is too large")
+  tune = songs[Int(song) % songs.size].transposed(shift)
   plan = Plan(glasses, tune.notes())
   var water = Water(glasses)
   for place, drops in pours { _ = water.pour(place, drops) }

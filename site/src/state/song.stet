@@ -2,9 +2,9 @@
 import json { Json }
 import storage
 import ../rules/pitch
-import ../rules/plan { Part, Plan, max_shift, nearest_shift }
+import ../rules/plan { Part, Plan, nearest_shift }
 import ../rules/songbook { songs }
-import ../rules/tune { Tune, parse }
+import ../rules/tune { Shift, Written, max_shift, parse }
 import ./dinner
 
 // The player's own tune, as she typed it.
@@ -16,19 +16,18 @@ pub live manuscript = @saved.value
 pub live book = songs_with(@manuscript)
 
 var wanted = 0
-pub var shift = 0
+pub var shift: Shift = 0
 
 // Her own tune may vanish while it's chosen, if the browser's storage is cleared.
 pub live choice = if @wanted < @book.size { @wanted } else { 0 }
 live written = @book[@choice]
 
-// The notation leaves more than `max_shift` free at each end of the scale.
-pub live tune = @written.transposed(@shift) else panic("the tune is off the scale")
+pub live tune = @written.transposed(@shift)
 pub live plan = Plan(dinner.glasses, @tune.notes())
 pub live trouble = @plan.trouble(dinner.glasses)
 pub live better_shift = nearest_shift(dinner.glasses, @written, @shift)
 
-fn songs_with(own: Manuscript) -> List<Tune> {
+fn songs_with(own: Manuscript) -> List<Written> {
   title = if own.title.is_blank() { "My tune" } else { own.title.trim() }
   parsed = parse(title, own.notes) catch _ { return songs }
   songs + [parsed]

@@ -2,7 +2,8 @@
 import icons { Icon }
 import ../rules/cupboard { places }
 import ../rules/pitch { Note }
-import ../rules/plan { Trouble, max_shift }
+import ../rules/plan { Trouble }
+import ../rules/tune { max_shift }
 import ../rules/water { total_drops }
 import ../state/listening
 import ../state/pouring
