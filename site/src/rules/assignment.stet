@@ -22,10 +22,19 @@ spec fn begins_with(places: [Int], chosen: [Int]) -> Bool {
 }
 
 pub fn fill_lines(glasses: [Glass], notes: [Note], places: [Int]) -> List<Int> {
+  proved require is_assignment(glasses, notes, places)
+  claim result.size == places.size
+  claim every i, line in result { line == glasses[places[i]].fill_line(notes[i]) }
+
   List.filled_by(places.size, i => glasses[places[i]].fill_line(notes[i]))
 }
 
 pub fn drops_needed(glasses: [Glass], notes: [Note], places: [Int]) -> Int {
+  proved require is_assignment(glasses, notes, places)
+  claim never panics
+  claim terminates
+  claim result == range_list(0, notes.size).sum(i => glasses[places[i]].fill_line(notes[i]))
+
   fill_lines(glasses, notes, places).sum()
 }
 
@@ -86,6 +95,9 @@ fn thriftier(
   take a: List<Int>?,
   take b: List<Int>?,
 ) -> List<Int>? {
+  proved require if a is some(places) { is_assignment(glasses, notes, places) }
+  proved require if b is some(places) { is_assignment(glasses, notes, places) }
+
   first = a else return b
   second = b else return first
   if drops_needed(glasses, notes, second) < drops_needed(glasses, notes, first) {

@@ -50,18 +50,33 @@ pub proof fn reaches_what_it_sounds(glass: Glass, drops: Int, note: Note) {
 
 // The number of drops that brings the glass closest to a note.
 pub fn Glass.fill_line(self, note: Note) -> Int {
+  claim never panics
+  claim terminates
   claim 0 <= result <= @capacity
+  claim every drops in 0..=@capacity {
+    (@pitch_with(result) - note * 100).abs() <= (@pitch_with(drops) - note * 100).abs()
+  }
+
   claim if @reaches(note) { (@pitch_with(result) - note * 100).abs() <= 6 }
 
   wanted = pitch.of(note)
   var under = 0, over = @capacity
   while over - under > 1 {
-    invariant if @reaches(note) { @pitch_with(over) <= wanted <= @pitch_with(under) }
+    invariant under == 0 or wanted <= @pitch_with(under)
+    invariant over == @capacity or @pitch_with(over) < wanted
 
     middle = (under + over) / 2
     if @pitch_with(middle) >= wanted { under = middle } else { over = middle }
   }
 
   proof one_drop_is_a_small_step(self, under)
+  prove every drops in 0..under { @pitch_with(under) < @pitch_with(drops) } by {
+    water_lowers_the_note(self, drops, under)
+  }
+
+  prove every drops in over + 1..=@capacity { @pitch_with(drops) < @pitch_with(over) } by {
+    water_lowers_the_note(self, over, drops)
+  }
+
   if @pitch_with(under) - wanted <= wanted - @pitch_with(over) { under } else { over }
 }

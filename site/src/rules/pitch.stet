@@ -14,6 +14,8 @@ const names: List<Text> = ["C", "C♯", "D", "E♭", "E", "F", "F♯", "G", "G�
 pub fn of(note: Note) -> Int { note * 100 }
 
 pub fn is_in_tune(cents: Int, note: Note) -> Bool {
+  claim result == ((cents - note * 100).abs() <= 12)
+
   of(note) - tolerance <= cents <= of(note) + tolerance
 }
 

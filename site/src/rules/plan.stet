@@ -8,7 +8,12 @@ import ./water { total_drops }
 pub data Part { note: Note, place: Int, line: Int }
 
 // `drops` is the water that all the lines take, and `left_out` has the notes that got no glass.
-pub data Plan { parts: List<Part> = [], drops: Int = 0, left_out: List<Note> = [] }
+pub type Plan {
+  pub readonly parts: List<Part> = [],
+  pub readonly drops: Int = 0,
+  pub readonly left_out: List<Note> = [],
+}
+  claim @drops == @parts.sum(part => part.line)
 
 pub type Trouble = out_of_reach(List<Note>) | too_few_glasses(List<Note>) | too_little_water
 
@@ -37,6 +42,7 @@ pub spec fn are_sound(glasses: [Glass], parts: [Part]) -> Bool {
     0 <= part.place < glasses.size
       and glasses[part.place].reaches(part.note)
       and 0 <= part.line <= glasses[part.place].capacity
+      and part.line == glasses[part.place].fill_line(part.note)
       and pitch.is_in_tune(glasses[part.place].pitch_with(part.line), part.note)
       and every earlier in 0..i { parts[earlier].place != part.place }
   }
