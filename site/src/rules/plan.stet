@@ -2,6 +2,7 @@
 import ./assignment { assign, drops_needed, is_assignment }
 import ./glass { Glass }
 import ./pitch { Note }
+import ./serving { served }
 import ./tune { Shift, Written, max_shift }
 import ./water { total_drops }
 
@@ -31,9 +32,27 @@ pub fn Plan.new(glasses: [Glass], notes: [Note]) -> Plan {
     }
   }
 
-  if assign(glasses, notes) is some(places) { return plan_of(glasses, notes, places) }
+  // These hold whether or not the whole tune fits.
+  claim result.notes() == served(glasses, notes)
+  claim is_permutation(result.notes() + result.left_out, notes)
+  claim takes_least_water(glasses, result)
+
+  if assign(glasses, notes) is some(places) {
+    proof serving.all_are_served(glasses, notes, places)
+    return plan_of(glasses, notes, places)
+  }
 
   partial_plan(glasses, notes)
+}
+
+pub spec fn Plan.notes(self) -> [Note] { @parts.map(part => part.note) }
+
+pub spec fn takes_least_water(glasses: [Glass], plan: Plan) -> Bool {
+  every other: List<Int> {
+    if is_assignment(glasses, plan.notes(), other) {
+      plan.drops <= drops_needed(glasses, plan.notes(), other)
+    }
+  }
 }
 
 // No glass has two lines, and a glass that's filled to its line sounds its note.
@@ -61,9 +80,16 @@ fn plan_of(glasses: [Glass], notes: [Note], places: [Int]) -> Plan {
 
 fn partial_plan(glasses: [Glass], notes: [Note]) -> Plan {
   claim are_sound(glasses, result.parts)
+  claim result.notes() == served(glasses, notes)
+  claim is_permutation(result.notes() + result.left_out, notes)
+  claim takes_least_water(glasses, result)
 
   var plan = Plan {}, left_out = List<Note>()
-  for note in notes {
+  for at, note in notes {
+    invariant plan.notes() == served(glasses, notes[..at])
+    invariant is_permutation(plan.notes() + left_out, notes[..at])
+    invariant takes_least_water(glasses, plan)
+
     wanted = plan.parts.map(part => part.note) + [note]
     if assign(glasses, wanted) is some(places) {
       plan = plan_of(glasses, wanted, places)

@@ -21,6 +21,14 @@ test "when two notes need one glass, the earlier one gets it" {
   expect plan.trouble(two_glasses()) == Trouble.too_few_glasses([71])
 }
 
+test "in a tune that doesn't fit, a note still moves over for a later one" {
+  glasses = [plain_glass(68, 72), plain_glass(71, 75)]
+  plan = Plan(glasses, [72, 60, 69, 71])
+  expect plan.parts
+    == [Part { note: 72, place: 1, line: 300 }, Part { note: 69, place: 0, line: 300 }]
+  expect plan.drops == 600 and plan.left_out == [60, 71]
+}
+
 test "a plan may take every drop, but no more" {
   glasses = [plain_glass(67, 72), Glass { highest: 7950, span: 400, capacity: 400 }]
   expect Plan(glasses, [67, 77]).drops == 750
