@@ -3,8 +3,10 @@ import ./assignment { assign, drops_needed, is_assignment }
 import ./glass { Glass }
 import ./pitch { Note }
 import ./serving { served }
-import ./tune { Shift, Written, max_shift }
+import ./tune { Shift, Tune, Written, max_shift }
 import ./water { total_drops }
+
+part proofs/plan
 
 pub data Part { note: Note, place: Int, line: Int }
 
@@ -20,6 +22,39 @@ pub type Trouble = out_of_reach(List<Note>) | too_few_glasses(List<Note>) | too_
 
 pub fn Plan.part_at(self, place: Int) -> Part? { @parts.first_where(part => part.place == place) }
 pub fn Plan.part_for(self, note: Note) -> Part? { @parts.first_where(part => part.note == note) }
+
+pub fn Plan.for_tune(glasses: [Glass], tune: Tune) -> Plan {
+  claim result == Plan(glasses, tune.notes())
+  claim accounts_for(result, tune)
+  claim is_fair(glasses, result, tune)
+
+  notes = tune.notes()
+  plan = Plan(glasses, notes)
+  proof every_note_is_accounted_for(plan, tune, notes)
+  proof serving_in_order_is_fair(glasses, plan, tune, notes)
+  plan
+}
+
+// Each of the tune's notes either has one glass or is left out, and no other note is in the plan.
+pub spec fn accounts_for(plan: Plan, tune: Tune) -> Bool {
+  every note: Note {
+    (plan.notes() + plan.left_out).count(other => other == note) == min(tune.times_played(note), 1)
+  }
+}
+
+// A note never goes without while a glass that reaches it is spare, or has a note that's played
+// less.
+pub spec fn is_fair(glasses: [Glass], plan: Plan, tune: Tune) -> Bool {
+  every note in plan.left_out {
+    every place, glass in glasses {
+      if glass.reaches(note) {
+        any part in plan.parts {
+          part.place == place and tune.times_played(part.note) >= tune.times_played(note)
+        }
+      }
+    }
+  }
+}
 
 // If the notes can't all have a glass, the earlier ones are served first.
 pub fn Plan.new(glasses: [Glass], notes: [Note]) -> Plan {

@@ -29,6 +29,11 @@ test "in a tune that doesn't fit, a note still moves over for a later one" {
   expect plan.drops == 600 and plan.left_out == [60, 71]
 }
 
+test "the most played note gets a glass that two need, and in a tie the first to be played" {
+  (notes, left_out) = each(("Bb4 B4 B4", 70), ("B4--- Bb4 Bb4", 71), ("Bb4 B4", 71), ("B4 Bb4", 70))
+  expect Plan.for_tune(two_glasses(), tune.parse("", notes)).left_out == [left_out]
+}
+
 test "a plan may take every drop, but no more" {
   glasses = [plain_glass(67, 72), Glass { highest: 7950, span: 400, capacity: 400 }]
   expect Plan(glasses, [67, 77]).drops == 750

@@ -71,12 +71,18 @@ fn parse_length(marks: [u8]) -> Int? {
   if marks.size <= 7 and marks.all(mark => mark == '-') { 2 + 2 * marks.size } else { none }
 }
 
+pub spec fn Tune.times_played(self, note: Note) -> Int { @steps.count(step => step.note == note) }
+
 // Each different note once, with those that are played most often first.
 pub fn Tune.notes(self) -> List<Note> {
   claim every step in @steps { result.has(step.note) }
   claim every note in result { @steps.any(step => step.note == note) }
   claim every i, note in result {
     every earlier in 0..i { result[earlier] != note }
+  }
+
+  claim every i, note in result {
+    every earlier in 0..i { @times_played(result[earlier]) >= @times_played(note) }
   }
 
   var notes = List<Note>()

@@ -23,7 +23,7 @@ pub live choice = if @wanted < @book.size { @wanted } else { 0 }
 live written = @book[@choice]
 
 pub live tune = @written.transposed(@shift)
-pub live plan = Plan(dinner.glasses, @tune.notes())
+pub live plan = Plan.for_tune(dinner.glasses, @tune)
 pub live trouble = @plan.trouble(dinner.glasses)
 pub live better_shift = nearest_shift(dinner.glasses, @written, @shift)
 
