@@ -40,7 +40,11 @@ proof fn quotients_are_close(less: Int, more: Int, divisor: Int) {
   claim more / divisor <= less / divisor + 10
 }
 
-pub fn Glass.reaches(self, note: Note) -> Bool { @lowest() <= pitch.of(note) <= @highest }
+pub fn Glass.reaches(self, note: Note) -> Bool {
+  claim result == (@pitch_with(@capacity) <= note * 100 <= @pitch_with(0))
+
+  @lowest() <= pitch.of(note) <= @highest
+}
 
 // A glass isn't ruled out for a note that some amount of water would give it.
 pub proof fn reaches_what_it_sounds(glass: Glass, drops: Int, note: Note) {

@@ -19,7 +19,11 @@ pub fn is_in_tune(cents: Int, note: Note) -> Bool {
   of(note) - tolerance <= cents <= of(note) + tolerance
 }
 
-pub fn nearest_note(cents: Int) -> Note { (cents + 50) / 100 }
+pub fn nearest_note(cents: Int) -> Note {
+  claim if cents >= 0 { (cents - result * 100).abs() <= 50 }
+
+  (cents + 50) / 100
+}
 
 pub fn hertz(cents: Int) -> F64 { 440.0 * (2.0).pow(F64(cents - 6900) / 1200.0) }
 

@@ -20,8 +20,19 @@ pub type Plan {
 
 pub type Trouble = out_of_reach(List<Note>) | too_few_glasses(List<Note>) | too_little_water
 
-pub fn Plan.part_at(self, place: Int) -> Part? { @parts.first_where(part => part.place == place) }
-pub fn Plan.part_for(self, note: Note) -> Part? { @parts.first_where(part => part.note == note) }
+pub fn Plan.part_at(self, place: Int) -> Part? {
+  claim (result is none) == every part in @parts { part.place != place }
+  claim if result is some(part) { part.place == place and @parts.has(part) }
+
+  @parts.first_where(part => part.place == place)
+}
+
+pub fn Plan.part_for(self, note: Note) -> Part? {
+  claim (result is none) == every part in @parts { part.note != note }
+  claim if result is some(part) { part.note == note and @parts.has(part) }
+
+  @parts.first_where(part => part.note == note)
+}
 
 pub fn Plan.for_tune(glasses: [Glass], tune: Tune) -> Plan {
   claim result == Plan(glasses, tune.notes())
@@ -138,20 +149,78 @@ fn partial_plan(glasses: [Glass], notes: [Note]) -> Plan {
 
 // Why the whole tune can't be played by this plan, or none if it can.
 pub fn Plan.trouble(self, glasses: [Glass]) -> Trouble? {
+  claim (result is none) == (@left_out.is_empty() and @drops <= total_drops)
+  claim if result is some(:too_little_water) { @drops > total_drops }
+  claim if result is some(:out_of_reach(notes)) {
+    notes.size > 0 and every note: Note {
+      notes.has(note) == (@left_out.has(note) and not is_in_reach(glasses, note))
+    }
+  }
+
+  claim if result is some(:too_few_glasses(notes)) {
+    notes.size > 0
+      and is_permutation(notes, @left_out)
+      and every note in notes { is_in_reach(glasses, note) }
+  }
+
   unreachable = @left_out.filter(note => not glasses.any(glass => glass.reaches(note)))
   if not unreachable.is_empty() { return :out_of_reach(unreachable.sorted()) }
   if not @left_out.is_empty() { return :too_few_glasses(@left_out.sorted()) }
   if @drops > total_drops { :too_little_water } else { none }
 }
 
-// The shift that's closest to `from` at which the whole tune can be played.
-pub fn nearest_shift(glasses: [Glass], tune: Written, from: Shift) -> Shift? {
-  shifts = List.filled_by(2 * max_shift + 1, i => i - max_shift)
-  shifts.sorted_by(shift => (shift - from).abs()).first_where(shift => fits(glasses, tune, shift))
+pub spec fn is_in_reach(glasses: [Glass], note: Note) -> Bool {
+  any glass in glasses { glass.reaches(note) }
 }
 
-fn fits(glasses: [Glass], tune: Written, shift: Shift) -> Bool {
-  notes = tune.transposed(shift).notes()
+// The shift that's closest to `from` at which the whole tune can be played.
+pub fn nearest_shift(glasses: [Glass], tune: Written, from: Shift) -> Shift? {
+  claim if result is some(shift) { is_playable(glasses, tune.transposed(shift).notes()) }
+  claim every other: Shift {
+    if is_playable(glasses, tune.transposed(other).notes()) {
+      result is some(shift) and (shift - from).abs() <= (other - from).abs()
+    }
+  }
+
+  nearest_first(from).first_where(shift => fits(glasses, tune.transposed(shift).notes()))
+}
+
+fn nearest_first(from: Shift) -> List<Shift> {
+  claim every shift: Shift { result.has(shift) }
+  claim every i, shift in result {
+    every earlier in 0..i { (result[earlier] - from).abs() <= (shift - from).abs() }
+  }
+
+  shifts: List<Shift> = List.filled_by(2 * max_shift + 1, i => i - max_shift)
+  prove every shift: Shift { shifts[shift + max_shift] == shift }
+  shifts.sorted_by(shift => (shift - from).abs())
+}
+
+// There are glasses for all the notes, and water for all their lines.
+pub spec fn is_playable(glasses: [Glass], notes: [Note]) -> Bool {
+  any places: List<Int> {
+    is_assignment(glasses, notes, places) and drops_needed(glasses, notes, places) <= total_drops
+  }
+}
+
+fn fits(glasses: [Glass], notes: [Note]) -> Bool {
+  claim result == is_playable(glasses, notes)
+
   places = assign(glasses, notes) else return false
   drops_needed(glasses, notes, places) <= total_drops
+}
+
+// So a key that the page offers never brings another warning.
+pub proof fn warns_just_when_unplayable(glasses: List<Glass>, notes: List<Note>) {
+  claim (Plan(glasses, notes).trouble(glasses) is none) == is_playable(glasses, notes)
+
+  plan = Plan(glasses, notes)
+  places = plan.parts.map(part => part.place)
+  if plan.left_out.is_empty() {
+    prove plan.notes().size == notes.size
+    prove plan.notes() == notes
+    prove is_assignment(glasses, notes, places)
+    prove assignment.fill_lines(glasses, notes, places) == plan.parts.map(part => part.line)
+    prove drops_needed(glasses, notes, places) == plan.drops
+  }
 }

@@ -11,7 +11,7 @@ pub spec fn can_be_assigned(glasses: [Glass], notes: [Note]) -> Bool {
 // Each note in turn is served if there's any way to give glasses to it and to those that were
 // served before it.
 pub spec fn served(glasses: [Glass], notes: [Note]) -> [Note] {
-  claim result.size <= notes.size
+  claim result.size < notes.size or result == notes
   claim every note in result { notes.has(note) }
 
   last = notes.last() else return []

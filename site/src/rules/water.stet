@@ -16,6 +16,7 @@ pub type Water {
 
 pub fn Water.new(take glasses: List<Glass>) -> Water {
   claim result.jug == total_drops
+  claim result.glasses == old glasses
 
   Water { levels: List.filled(glasses.size, 0), glasses, jug: total_drops }
 }
