@@ -8,6 +8,10 @@ pub var water = after_dinner(0)
 pub live pieces = cupboard.lay(@setting)
 pub live glasses = cupboard.glasses_of(@setting)
 
+// The plan is made for `glasses` and the water is poured into its own, so the proofs about pouring
+// to a plan's lines need them to be the same.
+tested claim @glasses == @water.glasses
+
 // Each glass begins a quarter full, from the same jug.
 fn after_dinner(laid: Setting) -> Water {
   var leftovers = Water(cupboard.glasses_of(laid))
