@@ -1,5 +1,6 @@
 import test_tabs { BrowserTab, css, open_tab, role }
 import ./helpers { QuietSpeaker, pour_to_lines }
+import ./rules/pitch
 import ./sound/speaker { Speaker }
 
 with test_tabs, Speaker = QuietSpeaker {}
@@ -89,4 +90,14 @@ test "the highest and lowest notes that can be written go two octaves further" {
   write(tab, notes)
   for _ in 0..24 { tab.click(button) }
   expect tab.texts(css(".bead")) == [bead] and tab.is_disabled(button)
+}
+
+test "the longest tune, with every note that can be written, fills all nine glasses" {
+  // The first 54 notes, from C2 to F6, are played three times, so the lowest in reach are served.
+  notes = List.filled_by(198, i => pitch.name(36 + i % 72)).join(" ")
+  tab = open_tab("/")
+  tab.store(:local, "own-tune", "\{\"notes\": \"{notes} Cb2 B#7\"}")
+  tab.type("Tune", "My tune")
+  expect tab.count(css(".bead")) == 200 and tab.count(css(".bead.left-out")) == 200 - 9 * 3
+  expect tab.texts(css(".fill-line")).join(" ") == "E4 A4 B4 C♯5 E♭5 F5 F♯5 A5 C6"
 }

@@ -27,4 +27,8 @@ pub fn nearest_note(cents: Int) -> Note {
 
 pub fn hertz(cents: Int) -> F64 { 440.0 * (2.0).pow(F64(cents - 6900) / 1200.0) }
 
-pub fn name(note: Note) -> Text { "{names[note % 12]}{note / 12 - 1}" }
+pub fn name(note: Note) -> Text {
+  claim never panics
+
+  "{names[note % 12]}{note / 12 - 1}"
+}

@@ -35,6 +35,8 @@ pub fn Plan.part_for(self, note: Note) -> Part? {
 }
 
 pub fn Plan.for_tune(glasses: [Glass], tune: Tune) -> Plan {
+  claim terminates
+  claim never panics except ["deep recursion"]
   claim result == Plan(glasses, tune.notes())
   claim accounts_for(result, tune)
   claim is_fair(glasses, result, tune)
@@ -149,6 +151,7 @@ fn partial_plan(glasses: [Glass], notes: [Note]) -> Plan {
 
 // Why the whole tune can't be played by this plan, or none if it can.
 pub fn Plan.trouble(self, glasses: [Glass]) -> Trouble? {
+  claim never panics
   claim (result is none) == (@left_out.is_empty() and @drops <= total_drops)
   claim if result is some(:too_little_water) { @drops > total_drops }
   claim if result is some(:out_of_reach(notes)) {
@@ -175,6 +178,8 @@ pub spec fn is_in_reach(glasses: [Glass], note: Note) -> Bool {
 
 // The shift that's closest to `from` at which the whole tune can be played.
 pub fn nearest_shift(glasses: [Glass], tune: Written, from: Shift) -> Shift? {
+  claim terminates
+  claim never panics except ["deep recursion"]
   claim if result is some(shift) { is_playable(glasses, tune.transposed(shift).notes()) }
   claim every other: Shift {
     if is_playable(glasses, tune.transposed(other).notes()) {

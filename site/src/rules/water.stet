@@ -27,6 +27,7 @@ pub fn Water.pitch_at(self, place: Int) -> Int { @glasses[place].pitch_with(@lev
 // glass's level.
 pub fn Water.pour(edit self, place: Int, drops: Int) -> Int {
   require 0 <= place < @levels.size
+  claim never panics
   claim @levels == (old @levels).with_item_at(place, old @levels[place] + result)
   claim @glasses == old @glasses
   claim min(drops, 0) <= result <= max(drops, 0)
