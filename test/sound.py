@@ -1,0 +1,117 @@
+#!/usr/bin/env python3
+"""Checks the samples that the built page puts out. `stet test --scripts` runs this."""
+import math
+import os
+import signal
+import sys
+
+sys.dont_write_bytecode = True
+import studio
+
+# Worked out by hand from the cupboard's table, for glasses that are a quarter full.
+AFTER_DINNER = {1: 6870, 2: 7274, 3: 7489, 4: 7695, 5: 7874, 6: 8008, 7: 8285, 8: 8494, 9: 8794}
+
+# A glass in full voice has a loudness of about 0.17, and this is 65 dB less.
+SILENCE = 0.0001
+
+checks = []
+
+
+def check(function):
+    checks.append(function)
+
+
+def expect(what, value, least=-math.inf, most=math.inf):
+    if not least <= value <= most:
+        raise AssertionError(f"{what} is {value:.6g}, which isn't between {least} and {most}")
+
+
+def expect_pitch(what, sound, cents, within=1):
+    expect(f"the pitch of {what}", sound.pitch(), cents - within, cents + within)
+
+
+@check
+def each_glass_sings_a_pure_tone_at_its_own_pitch(open_tab):
+    for glass, cents in AFTER_DINNER.items():
+        tab = open_tab(seconds=3)
+        tab.hold_key(glass, 2.5)
+        sound = tab.finish().at(2)
+        expect_pitch(f"glass {glass}", sound, cents)
+        expect(f"the loudness of glass {glass}", sound.loudness(), 0.1, 0.25)
+        expect(f"the purity of glass {glass}", sound.share_near(cents), least=0.98)
+
+
+@check
+def a_tone_builds_slowly_lingers_under_the_next_and_dies_away(open_tab):
+    tab = open_tab(seconds=19)
+    tab.hold_key(1, 3.5)
+    tab.hold_key(5, 1.5)
+    tab.wait(13)
+    tape = tab.finish()
+    full = tape.at(3).loudness()
+    expect("the share of full voice at first", tape.at(0).loudness() / full, 0.05, 0.3)
+    expect("the share of full voice after a second", tape.at(1).loudness() / full, 0.6, 0.85)
+    for glass in (1, 5):
+        share = tape.at(4.5).share_near(AFTER_DINNER[glass])
+        expect(f"the share of glass {glass} in the chord", share, least=0.15)
+    expect("the loudness at the end", tape.at(17.5).loudness(), most=SILENCE)
+
+
+@check
+def a_dry_finger_squeaks_until_it_is_dipped(open_tab):
+    tab = open_tab(seconds=40)
+    tab.key_down(1)
+    tab.wait(36)
+    tab.hold_key(0, 3)
+    tape = tab.finish()
+
+    def shrillness(seconds):
+        return tape.at(seconds).share_between(AFTER_DINNER[1] + 1300, math.inf)
+
+    expect("a wet finger's shrillness", shrillness(20), most=0.01)
+    expect("a dry finger's shrillness", shrillness(35.5), least=0.15)
+    expect("a dry finger's loudness", tape.at(35.5).loudness(), least=0.02)
+    expect("a dipped finger's shrillness", shrillness(38.5), most=0.01)
+
+
+@check
+def nine_glasses_are_all_heard_and_do_not_clip(open_tab):
+    tab = open_tab(seconds=6)
+    for glass in AFTER_DINNER:
+        tab.key_down(glass)
+    tab.wait(5)
+    tape = tab.finish()
+    chord = tape.at(4.5)
+    for glass, cents in AFTER_DINNER.items():
+        expect(f"the share of glass {glass}", chord.share_near(cents), least=0.05)
+    expect("the peak", tape.peak(), most=1)
+
+
+@check
+def a_glass_falls_silent_if_the_frames_stop_as_in_a_hidden_tab(open_tab):
+    tab = open_tab(seconds=8)
+    tab.key_down(1)
+    tab.wait(2)
+    tab.wait(5, has_frames=False)
+    tape = tab.finish()
+    expect("the loudness before", tape.at(1.5).loudness(), least=0.1)
+    expect("the loudness after", tape.at(6).loudness(), most=SILENCE)
+
+
+def main():
+    signal.signal(signal.SIGALRM, lambda *_: sys.exit("The page or Chromium has hung."))
+    failures = 0
+    with studio.serving(os.environ["SITE"]) as open_tab:
+        for run in checks:
+            signal.alarm(120)
+            title = run.__name__.replace("_", " ")
+            try:
+                run(open_tab)
+                print(f"ok: {title}")
+            except AssertionError as error:
+                failures += 1
+                print(f"FAILED: {title}: {error}")
+    return 1 if failures else 0
+
+
+sys.exit(main())

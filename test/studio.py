@@ -1,0 +1,126 @@
+"""Plays the built page in Chromium, and records the sound that it makes."""
+import array
+import base64
+import contextlib
+import functools
+import http.server
+import json
+import os
+import pathlib
+import shutil
+import subprocess
+import tempfile
+import threading
+import time
+
+from ear import Recording
+
+
+class Chromium:
+    """A browser that's driven by the DevTools protocol, over pipes."""
+
+    def __init__(self, profile):
+        names = [os.environ.get("CHROME"), os.environ.get("CHROME_PATH"), "chromium",
+                 "chromium-browser", "google-chrome", "chrome-headless-shell"]
+        program = next((name for name in names if name and shutil.which(name)), None)
+        if program is None:
+            raise SystemExit("Chromium wasn't found. Put it on PATH, or name it in CHROME_PATH.")
+        flags = ["--headless", "--remote-debugging-pipe", "--window-size=1280,900",
+                 "--disable-background-networking", f"--user-data-dir={profile}"]
+        if os.environ.get("STET_NO_BROWSER_SANDBOX"):
+            flags.append("--no-sandbox")
+
+        # Chromium expects its pipes as files 3 and 4.
+        self.process = subprocess.Popen(
+            ["sh", "-c", 'exec "$@" 3<&0 4>&1 </dev/null >/dev/null 2>&1', "sh", program, *flags],
+            stdin=subprocess.PIPE, stdout=subprocess.PIPE)
+        self.unread = b""
+        self.calls = 0
+
+    def call(self, method, session=None, **params):
+        self.calls += 1
+        request = {"id": self.calls, "method": method, "params": params}
+        if session:
+            request["sessionId"] = session
+        self.process.stdin.write(json.dumps(request).encode() + b"\0")
+        self.process.stdin.flush()
+        while (reply := self.next_message()).get("id") != self.calls:
+            pass
+        if "error" in reply or "exceptionDetails" in reply["result"]:
+            raise RuntimeError(f"{method} failed: {reply}")
+        return reply["result"]
+
+    def next_message(self):
+        pieces = [self.unread]
+        while b"\0" not in pieces[-1]:
+            pieces.append(self.process.stdout.read1(1 << 20))
+            if not pieces[-1]:
+                raise RuntimeError("Chromium has quit")
+        message, _, self.unread = b"".join(pieces).partition(b"\0")
+        return json.loads(message)
+
+    def close(self):
+        self.process.stdin.close()  # Chromium quits when its pipe is closed.
+        try:
+            self.process.wait(20)
+        except subprocess.TimeoutExpired:
+            self.process.kill()
+
+
+class Tab:
+    """A fresh page, with room to record for `seconds`. Its time passes only in `wait`."""
+
+    def __init__(self, chromium, address, seconds):
+        target = chromium.call("Target.createTarget", url="about:blank")
+        session = chromium.call("Target.attachToTarget", flatten=True, **target)["sessionId"]
+        self.call = functools.partial(chromium.call, session=session)
+        recorder = pathlib.Path(__file__).with_name("recorder.js").read_text()
+        self.call("Page.enable")
+        self.call("Emulation.setFocusEmulationEnabled", enabled=True)
+        self.call("Page.addScriptToEvaluateOnNewDocument",
+                  source=f"{recorder}\nrecorder.seconds = {seconds}")
+        self.call("Page.navigate", url=address)
+        while not self.evaluate("document.querySelector('main') !== null"):
+            time.sleep(0.02)
+
+    def evaluate(self, expression):
+        reply = self.call("Runtime.evaluate", expression=expression, awaitPromise=True,
+                          returnByValue=True)
+        return reply["result"].get("value")
+
+    def wait(self, seconds, has_frames=True):
+        self.evaluate(f"recorder.wait({seconds}, {json.dumps(has_frames)})")
+
+    def key_down(self, digit):
+        self.call("Input.dispatchKeyEvent", type="keyDown", key=str(digit), code=f"Digit{digit}")
+
+    def key_up(self, digit):
+        self.call("Input.dispatchKeyEvent", type="keyUp", key=str(digit), code=f"Digit{digit}")
+
+    def hold_key(self, digit, seconds):
+        self.key_down(digit)
+        self.wait(seconds)
+        self.key_up(digit)
+
+    def finish(self):
+        tape = self.evaluate("recorder.finish()")
+        self.call("Page.close")
+        silence = bytes(4 * tape["lateBy"])
+        channels = [array.array("f", silence + base64.b64decode(it)) for it in tape["channels"]]
+        return Recording(tape["sampleRate"], channels)
+
+
+class QuietFiles(http.server.SimpleHTTPRequestHandler):
+    def log_message(self, *_):
+        pass
+
+
+@contextlib.contextmanager
+def serving(site):
+    """Serves the built site, and gives a function that opens it in a new Tab."""
+    files = functools.partial(QuietFiles, directory=site)
+    with (http.server.ThreadingHTTPServer(("127.0.0.1", 0), files) as server,
+          tempfile.TemporaryDirectory(ignore_cleanup_errors=True) as profile,
+          contextlib.closing(Chromium(profile)) as chromium):
+        threading.Thread(target=server.serve_forever, daemon=True).start()
+        yield functools.partial(Tab, chromium, f"http://127.0.0.1:{server.server_port}/")
