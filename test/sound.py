@@ -98,6 +98,58 @@ def a_glass_falls_silent_if_the_frames_stop_as_in_a_hidden_tab(open_tab):
     expect("the loudness after", tape.at(6).loudness(), most=SILENCE)
 
 
+@check
+def the_very_first_click_or_tap_on_a_glass_clinks_at_its_pitch(open_tab):
+    for press in (studio.Tab.click, studio.Tab.tap):
+        tab = open_tab(seconds=3)
+        press(tab, "#glass-3 .instrument")
+        tape = tab.finish()
+        expect_pitch("the clink", tape.at(0), AFTER_DINNER[3], within=5)
+        expect("the clink's peak", tape.at(0).peak(), 0.05, 1)
+        expect("the loudness afterward", tape.at(2).loudness(), most=SILENCE)
+
+
+@check
+def water_drips_as_it_is_poured_and_lowers_a_ringing_glass(open_tab):
+    tab = open_tab(seconds=10)
+    tab.click('[aria-label="Pour into glass 9"]', held_for=1)
+    tab.key_down(1)
+    tab.wait(2)
+    tab.click('[aria-label="Pour into glass 1"]', held_for=6.5)
+    tape = tab.finish()
+    expect("the loudness of the stream", tape.at(0.5).loudness(), 0.003, 0.1)
+    expect_pitch("the glass at first", tape.at(2.5), AFTER_DINNER[1])
+    expect_pitch("the full glass", tape.at(9), 6950 - 560)
+
+
+@check
+def glasses_that_are_poured_to_their_lines_play_the_tune_in_tune(open_tab):
+    tab = open_tab(seconds=19)
+    tab.click(".pour-all")
+    tab.wait(6)
+    tab.click(".tools .primary")
+    tab.wait(12)
+    tape = tab.finish()
+
+    # These are the beats of "Twinkle, Twinkle", which last 0.72 seconds each.
+    for beat, note in enumerate([72, 72, 79, 79, 81, 81, 79, 79, 77, 77, 76, 76, 74, 74, 72, 72]):
+        expect_pitch(f"beat {beat + 1}", tape.at(6.37 + 0.72 * beat), note * 100, within=6)
+
+
+@check
+def muting_silences_a_singing_glass_until_it_is_undone(open_tab):
+    tab = open_tab(seconds=5)
+    tab.click('[aria-label="Mute"]')
+    tab.key_down(1)
+    for seconds in (2, 1, 1):
+        tab.wait(seconds)
+        tab.click('[aria-label="Mute"]')
+    tape = tab.finish()
+    expect("the loudness when muted from the start", tape.at(1.5).loudness(), most=SILENCE)
+    expect("the loudness when it's undone", tape.at(2.5).loudness(), least=0.1)
+    expect("the loudness when muted again", tape.at(3.5).loudness(), most=SILENCE)
+
+
 def main():
     signal.signal(signal.SIGALRM, lambda *_: sys.exit("The page or Chromium has hung."))
     failures = 0

@@ -102,6 +102,22 @@ class Tab:
         self.wait(seconds)
         self.key_up(digit)
 
+    def middle_of(self, selector):
+        box = self.evaluate(
+            f"document.querySelector({json.dumps(selector)}).getBoundingClientRect().toJSON()")
+        return {"x": box["x"] + box["width"] / 2, "y": box["y"] + box["height"] / 2}
+
+    def click(self, selector, held_for=0):
+        mouse = {"button": "left", "clickCount": 1, **self.middle_of(selector)}
+        self.call("Input.dispatchMouseEvent", type="mousePressed", **mouse)
+        self.wait(held_for)
+        self.call("Input.dispatchMouseEvent", type="mouseReleased", **mouse)
+
+    def tap(self, selector):
+        finger = self.middle_of(selector)
+        self.call("Input.dispatchTouchEvent", type="touchStart", touchPoints=[finger])
+        self.call("Input.dispatchTouchEvent", type="touchEnd", touchPoints=[])
+
     def finish(self):
         tape = self.evaluate("recorder.finish()")
         self.call("Page.close")
