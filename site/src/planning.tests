@@ -1,5 +1,6 @@
 import test_tabs { css, open_tab, wait }
-import ./helpers { QuietSpeaker, drops_in, number_in, on_glass, tally }
+import ./helpers { QuietSpeaker, drops_in, number_in, on_glass, pour_to_lines, tally }
+import ./rules/cupboard { Piece }
 import ./sound/speaker { Speaker }
 
 with test_tabs, Speaker = QuietSpeaker {}
@@ -66,6 +67,31 @@ test "other glasses share the same water and get new lines, even in the middle o
     expect tally(tab) == "{750 - poured} in the jug {poured} in the glasses 750 drops in all"
     tab.click("Other glasses")
   }
+}
+
+test "other glasses begin a quarter full, wherever the water was" {
+  tab = open_tab("/")
+  for _ in 0..3 {
+    pour_to_lines(tab)
+    tab.click("Other glasses")
+    for number in 1..=9 {
+      label = tab.name_of(on_glass(number, ""))
+      piece = Piece.all.first_where(it => it.label == label) else panic("there's no such glass")
+      expect drops_in(tab, number) == piece.capacity / 4
+    }
+  }
+}
+
+test "a reload starts the table, the water, the tune and its key over" {
+  tab = open_tab("/")
+  at_first = tab.screen()
+  tab.click("Other glasses")
+  tab.type("Tune", "Ode to Joy")
+  tab.click("A semitone higher")
+  pour_to_lines(tab)
+  expect tab.screen() != at_first
+  tab.reload()
+  expect tab.screen() == at_first
 }
 
 test "a bead is as high and as long as its note" {

@@ -35,3 +35,9 @@ test "a glass counts as reaching just the notes that it can be brought in tune w
     }
   }
 }
+
+test "each setting lays a different table, and no table has two glasses alike" {
+  tables = List.filled_by(settings, setting => glasses_of(setting))
+  expect Set.of(tables).size == 512
+  expect tables.all(glasses => Set.of(glasses).size == 9)
+}

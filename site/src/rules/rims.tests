@@ -59,3 +59,83 @@ test "a second finger takes over a rim, and stays when the first is lifted" {
   rims.lift(:pointer(1))
   expect rims.fingers.size == 1
 }
+
+test "all the fingers dry together, no faster than one, and a fresh one is as dry as the rest" {
+  var one = Rims(3), two = Rims(3)
+  hold(edit one, 0)
+  hold(edit two, 0)
+  hold(edit two, 1)
+  pass(edit one, 30s)
+  pass(edit two, 30s)
+  expect 0.0 < one.wetness and two.wetness == one.wetness
+  hold(edit two, 2)
+  pass(edit two, 1s)
+  expect two.voices.all(voice => voice.squeak > 0.5)
+  two.dip()
+  pass(edit two, 1s)
+  expect two.voices.all(voice => voice.squeak == 0.0)
+}
+
+test "a tone builds and lingers alike at any frame rate" {
+  frame_rate = each(10, 60, 240)
+  var rims = Rims(1)
+  hold(edit rims, 0)
+  for _ in 0..frame_rate { rims.advance(1.0 / F64(frame_rate)) }
+  expect rims.voices[0].tone.to_fixed(3) == "0.713" and rims.wetness.to_fixed(3) == "0.969"
+  rims.lift_all()
+  for _ in 0..frame_rate { rims.advance(1.0 / F64(frame_rate)) }
+  expect rims.voices[0].tone.to_fixed(3) == "0.382"
+}
+
+type Place = Int where 0 <= it < 3
+type Offset = Int where -100 <= it <= 100
+type FrameMs = Int where 0 <= it <= 100
+type Hand = mouse | thumb | key | ghost
+
+type Gesture =
+  | touch(Hand, Place, Offset, Offset)
+  | slide(Hand, Place, Offset, Offset)
+  | lift(Hand)
+  | dip
+  | frames(count: u8, length: FrameMs)
+
+table owner_of(hand: Hand) -> Owner {
+  :mouse => :pointer(1)
+  :thumb => :pointer(2)
+  :key   => :keyboard("Digit1")
+  :ghost => :ghost
+}
+
+test "whatever the fingers do, only a rim with one on it gets louder, and never past full" (
+  gestures: List<Gesture>,
+) {
+  var rims = Rims(3), hands = Map<Int, Hand>()
+  for gesture in gestures {
+    before = copy rims
+    match gesture {
+      :touch(hand, place, x, y) => {
+        rims.touch(Finger { owner: owner_of(hand), place, stroke: Stroke.from(F64(x), F64(y)) })
+        hands.retain((_, other) => other != hand)
+        hands[place] = hand
+      }
+      :slide(hand, place, x, y) => rims.slide(owner_of(hand), place, F64(x), F64(y))
+      :lift(hand) => {
+        rims.lift(owner_of(hand))
+        hands.retain((_, other) => other != hand)
+      }
+      :dip => rims.dip()
+      :frames(count, length) => for _ in 0..count { rims.advance(F64(length) / 1000.0) }
+    }
+
+    expect rims.fingers.size == hands.size
+    expect gesture == :dip or 0.0 <= rims.wetness <= before.wetness
+    for place, voice in rims.voices {
+      expect rims.finger_at(place)?.owner == hands.get(place).map(owner_of)
+      expect 0.0 <= voice.tone <= 1.0 and 0.0 <= voice.squeak <= 1.0
+      if not hands.has(place) {
+        expect voice.tone <= before.voices[place].tone
+        expect voice.squeak <= before.voices[place].squeak
+      }
+    }
+  }
+}
