@@ -49,6 +49,7 @@ def a_tone_builds_slowly_lingers_under_the_next_and_dies_away(open_tab):
     tab.wait(13)
     tape = tab.finish()
     full = tape.at(3).loudness()
+    expect("the loudness in full voice", full, least=0.1)
     expect("the share of full voice at first", tape.at(0).loudness() / full, 0.05, 0.3)
     expect("the share of full voice after a second", tape.at(1).loudness() / full, 0.6, 0.85)
     for glass in (1, 5):
