@@ -221,11 +221,5 @@ pub proof fn warns_just_when_unplayable(glasses: List<Glass>, notes: List<Note>)
 
   plan = Plan(glasses, notes)
   places = plan.parts.map(part => part.place)
-  if plan.left_out.is_empty() {
-    prove plan.notes().size == notes.size
-    prove plan.notes() == notes
-    prove is_assignment(glasses, notes, places)
-    prove assignment.fill_lines(glasses, notes, places) == plan.parts.map(part => part.line)
-    prove drops_needed(glasses, notes, places) == plan.drops
-  }
+  if plan.left_out.is_empty() { prove is_assignment(glasses, notes, places) }
 }

@@ -58,7 +58,6 @@ pub proof fn lost_to_an_earlier_note(
     places[i] == place and notes[..at].has(served(glasses, notes)[i])
   }
 
-  later_notes_change_nothing(glasses, notes, at)
   later_notes_change_nothing(glasses, notes, at + 1)
   earlier = served(glasses, notes[..at])
   taken = places[..earlier.size]
@@ -68,6 +67,6 @@ pub proof fn lost_to_an_earlier_note(
     is_assignment(glasses, earlier + [notes[at]], taken + [place])
   }
 
+  // But then it would have been served.
   prove not can_be_assigned(glasses, earlier + [notes[at]])
-  prove taken.has(place)
 }

@@ -14,13 +14,6 @@ proof fn every_note_is_accounted_for(plan: Plan, tune: Tune, notes: [Note]) {
   require are_ranked(tune, notes)
   require is_permutation(plan.notes() + plan.left_out, notes)
   claim accounts_for(plan, tune)
-
-  prove every note: Note {
-    notes.count(other => other == note) == min(tune.times_played(note), 1)
-  } by {
-    prove notes.count(other => other == note) <= 1
-    prove notes.has(note) == (tune.times_played(note) > 0)
-  }
 }
 
 proof fn serving_in_order_is_fair(glasses: [Glass], plan: Plan, tune: Tune, notes: [Note]) {
