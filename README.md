@@ -13,38 +13,81 @@ song, and play it on their rims. The page synthesizes all of its sound.
 
 It's written in Stet, whose pages are experimental. It has been tried only in Chromium.
 
-    stet run --watch    # serves the page
-    stet test           # some of the tests need Chromium
+    stet run --watch       # serves the page
+    stet test              # some of the tests need Chromium
+    stet test --scripts    # also records the sound, which needs Python 3.10 or later
     stet prove
 
 ## What's proved
 
-- Water is counted in whole drops, and the jug and the glasses always hold 750 between them. Nothing
+**Water**
+- It's counted in whole drops, and the jug and the glasses always hold 750 between them. Nothing
   holds less than none, and no glass overflows. A pour changes only its own glass and the jug, and
   stops short only for lack of water or room.
 - Every drop lowers a glass's pitch, which stays within that glass's range.
-- Each assigned note has its own glass, which can reach it, and is in tune when filled to its line.
-- If every note of a tune can have a glass, the plan gives every note one, and no other assignment's
-  lines take less water. The search always ends.
 
-These are claims about the code in site/src/rules, for calls that don't panic. The ones about
-assignments also assume that adding up an assignment's drops doesn't panic.
+**The plan for a tune,** on any glasses
+- Each of the tune's notes either has one glass or is left out, and the plan has no other notes.
+- Each assigned note has its own glass, which can reach it, and is in tune when filled to its line.
+  No other number of drops comes closer.
+- If every note can have a glass, the plan gives every note one.
+- Otherwise the notes are served in turn, the most played first, and one is left out only if there's
+  no way to give glasses to it and to those served before it. So every glass that reaches a left-out
+  note has a note that's played at least as often.
+- The plan's count of drops is the sum of its lines, and no other assignment of the notes that it
+  serves has lines that take less.
+- There's a warning just when the tune can't be played with these glasses and this water. Its reason
+  is true, and so is its list of notes.
+- The key that's offered can be played, and no nearer one can. If none is offered, none within two
+  octaves of the written key can be played.
+
+**"Pour for me"**
+- Each pour that it chooses takes a glass toward its line and not past it, or takes water from a
+  spare glass. Those pours run out, however few drops go at a time.
+- If the lines take no more than 750 drops, they run out just when every glass is at its line.
+
+**Tunes**
+- A tune that's been read has 1 to 200 notes, and can be moved up to 24 semitones either way. That
+  moves every note alike, and keeps the rhythm and the words.
+
+Reading a tune, transposing it, planning it, finding its warning or another key, and pouring into a
+glass that's on the table never panic. The searches for a plan and a key always end.
+
+### Where the proofs stop
+
+- They're about the functions in site/src/rules. That the page passes them the right glasses, tune
+  and water, carries out the pours and shows the answers is only tested.
+- They assume that memory and the stack don't run out, and don't say how long a search takes.
+- Those about "Pour for me" are for calls that don't panic, and for a plan that was made for the
+  glasses that the water is in. A `tested claim` compares those glasses after each event in a test.
+
+## What's checked as the page runs
+
+Where the compiler can't prove them, the limits on a glass, a note, a shift and a table's number are
+checked when one is made. So is the place of a glass that's poured into. A failed check is a panic.
 
 ## What's only tested
 
-- All that the page shows, including the counts of drops and where the lines and the water are drawn.
+- All that the page shows, including the counts of drops, the warnings' words, and where the lines and
+  the water are drawn.
 - That steady circling builds a tone, that it lingers, and that a dry finger squeaks.
-- Reading and transposing a tune, saying why one doesn't fit, and finding a key that does.
-- That "Pour for me" reaches every line if there's enough water.
+- That what's typed is read as the right notes and lengths, and that your tune is kept.
+- That of two notes that are played equally often, the first in the tune is served first.
+- That "Pour for me" leaves a spare glass alone unless it needs the water.
+- Following you through the tune, and "Listen".
 - That each built-in song can be played on each of the 512 tables, in some key.
-- The pitch and loudness that the page asks its speaker for. The tests run the synthesizer, but don't
-  check what comes out of it.
+- The sound. test/sound.py plays the built page in Chromium and measures its samples: each glass's
+  pitch to a cent, its purity, its building and lingering, the squeak, clinks, drips, a whole tune,
+  muting, and nine glasses without clipping. It renders them into a buffer, on a simulated clock, so it
+  can't notice a real speaker's dropouts, or whether the sound is pleasant.
 
 ## Where the brief was silent
 
 - An assignment counts as complete even if its lines take more than 750 drops. The page draws it,
   says that there's too little water, and offers the nearest key that fits, if any does.
 - If some notes can't have a glass, those that are played most get one first, and the rest are skipped.
+  The warning is then about those notes, even if there's also too little water for the others.
+- Any tune can be moved two octaves up or down, even where no glass reaches it.
 - A glass is in tune within 12 cents.
 - The finger bowl has its own water, which isn't counted. All your fingers are dipped, and dry, together.
 - A table begins with each glass a quarter full, and so does a new one from "Other glasses".
