@@ -101,3 +101,25 @@ test "the longest tune, with every note that can be written, fills all nine glas
   expect tab.count(css(".bead")) == 200 and tab.count(css(".bead.left-out")) == 200 - 9 * 3
   expect tab.texts(css(".fill-line")).join(" ") == "E4 A4 B4 C♯5 E♭5 F5 F♯5 A5 C6"
 }
+
+test "a tab that was opened earlier doesn't put an old tune back over a newer one" {
+  tab = open_tab("/")
+  write(tab, "C D E")
+  earlier = open_tab("/")
+  write(tab, "C D E F G A")
+  earlier.click("Write a tune")
+  earlier.type("Title", "Scale")
+  earlier.click("Draw the lines")
+  tab.reload()
+  tab.type("Tune", "Scale")
+  expect tab.count(css(".bead")) == 6
+}
+
+test "a half-written tune is still there after a reload" {
+  tab = open_tab("/")
+  tab.click("Write a tune")
+  tab.type("Notes", "C D E H")
+  tab.reload()
+  tab.click("Write a tune")
+  expect tab.value("Notes") == "C D E H"
+}
