@@ -1,7 +1,9 @@
+import random
 import test_tabs { BrowserTab, css, open_tab, role }
 import ./helpers { QuietSpeaker, pour_to_lines }
 import ./rules/pitch
 import ./sound/speaker { Speaker }
+import ./state/song { Manuscript }
 
 with test_tabs, Speaker = QuietSpeaker {}
 
@@ -122,4 +124,42 @@ test "a half-written tune is still there after a reload" {
   tab.reload()
   tab.click("Write a tune")
   expect tab.value("Notes") == "C D E H"
+}
+
+type Deed = retitle | rewrite | save | reload
+
+// Opening a tab is slow, so this draws one long session and not many short ones.
+test "whatever is done in two tabs, both have what was typed last and what was saved last" {
+  set_time_limit(120s)
+  tabs = [open_tab("/"), open_tab("/")]
+  write(tabs[0], "C5")
+  var typed = Manuscript { notes: "C5" }, saved = typed, chance = random.new(1)
+  for turn in 0..40 {
+    tab = tabs[chance.below(2)]
+    tab.click("Write a tune")
+    match Deed.all[chance.below(Deed.all.size)] {
+      :retitle => {
+        typed.title = "No. {turn}"
+        tab.type("Title", typed.title)
+      }
+      :rewrite => {
+        typed.notes = pitch.name(60 + turn)
+        tab.type("Notes", typed.notes)
+      }
+      :save => {
+        saved = typed
+        tab.click("Draw the lines")
+      }
+      :reload => tab.reload()
+    }
+
+    tab.press("escape")
+    for either in tabs {
+      either.type("Tune", if saved.title == "" { "My tune" } else { saved.title })
+      expect either.texts(css(".bead small")) == [saved.notes]
+      either.click("Write a tune")
+      expect either.value("Title") == typed.title and either.value("Notes") == typed.notes
+      either.press("escape")
+    }
+  }
 }
