@@ -91,7 +91,8 @@ checked when one is made. So is the place of a glass that's poured into. A faile
 - A glass is in tune within 12 cents.
 - The finger bowl has its own water, which isn't counted. All your fingers are dipped, and dry, together.
 - A table begins with each glass a quarter full, and so does a new one from "Other glasses".
-- The browser keeps one tune of your own, of up to 200 notes. A reload starts everything else over.
+- The browser keeps one tune of your own, of up to 200 notes, and whatever you've typed since you saved
+  it. Every tab shares those. A reload starts everything else over.
 
 ## The code
 

@@ -12,8 +12,11 @@ pub data Manuscript { title: Text = "", notes: Text = "" }
 pub Manuscript is Json
 
 live saved = storage.slot("own-tune", Manuscript {})
-pub live manuscript = @saved.value
-pub live book = songs_with(@manuscript)
+pub live book = songs_with(@saved.value)
+
+// What she has typed since she last saved. It's stored too, so no tab works on an older copy.
+live unsaved = storage.slot<Manuscript?>("draft", none)
+pub live draft = @unsaved.value else @saved.value
 
 var wanted = 0
 pub var shift: Shift = 0
@@ -33,8 +36,11 @@ fn songs_with(own: Manuscript) -> List<Written> {
   songs + [parsed]
 }
 
-pub fn write(own: Manuscript) {
-  @saved.set(own)
+pub fn revise(own: Manuscript) { @unsaved.set(own) }
+
+pub fn save_draft() {
+  @saved.set(@draft)
+  if not @saved.has_failed { @unsaved.set(none) }
   choose(songs.size)
 }
 

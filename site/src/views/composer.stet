@@ -3,33 +3,39 @@ import widgets/dialog
 import ../rules/tune { Misprint }
 import ../state/song { Manuscript }
 
-// The draft outlasts the dialog, so a stray Escape loses nothing.
-var draft = song.manuscript
-
 live verdict = check_draft()
 
 type Verdict = readable(steps: Int, notes: Int) | unreadable(Misprint)
 
 fn check_draft() -> Verdict {
-  parsed = tune.parse(@draft.title, @draft.notes) catch misprint { return :unreadable(misprint) }
+  parsed = tune.parse(song.draft.title, song.draft.notes) catch misprint { return :unreadable(misprint) }
   :readable(parsed.steps.size, parsed.notes().size)
 }
 
 pub view Composer(on.close) {
   fn submit() {
     if @verdict is :unreadable(_) { return }
-    song.write(@draft)
+    song.save_draft()
     on.close()
   }
 
   <dialog.Dialog class="composer" aria-label="Write a tune" on.close={on.close()}>
     <form on.submit={submit()}>
       <h2>"Write a tune"</h2>
-      <label>"Title" <input value={edit @draft.title} maxlength="60" placeholder="My tune"/></label>
+      <label>
+        "Title"
+        <input
+          value={song.draft.title}
+          on.input={song.revise(Manuscript { ..song.draft, title: value })}
+          maxlength="60"
+          placeholder="My tune"
+        />
+      </label>
       <label>
         "Notes"
         <textarea
-          value={edit @draft.notes}
+          value={song.draft.notes}
+          on.input={song.revise(Manuscript { ..song.draft, notes: value })}
           placeholder="E D C D | E E E- | D D D- | E G G-"
           spellcheck="false"
           autofocus
