@@ -53,6 +53,27 @@ test "a key that's out of reach is explained, and one that fits is offered" {
   expect tab.texts(css(".fill-line")) == ["B5", "C♯6", "E♭6"]
 }
 
+test "a key that has several things wrong with it is warned of them all" {
+  (title, semitones, warning) = each(
+    (
+      "Happy Birthday",
+      2,
+      "Every glass that reaches G♯5 is needed for another note. "
+        + "The notes that have a glass take 976 drops, and there are only 750.",
+    ),
+    (
+      "Greensleeves",
+      8,
+      "No glass here can reach C♯4. Every glass that reaches E4 or G♯4 is needed for another note. "
+        + "The notes that have a glass take 876 drops, and there are only 750.",
+    ),
+  )
+  tab = open_tab("/")
+  tab.type("Tune", title)
+  for _ in 0..semitones { tab.click("A semitone lower") }
+  expect tab.texts(css(".trouble p")) == [warning]
+}
+
 test "other glasses share the same water and get new lines, even in the middle of a pour" {
   tab = open_tab("/")
   for _ in 0..3 {
