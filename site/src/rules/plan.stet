@@ -166,6 +166,12 @@ pub fn Plan.trouble(self, glasses: [Glass]) -> Trouble? {
       and every note in notes { is_in_reach(glasses, note) }
   }
 
+  // Nothing that would stop her goes unmentioned.
+  claim if @drops > total_drops { result is some(:too_little_water) }
+  claim every note in @left_out {
+    result is some(:out_of_reach(notes) | :too_few_glasses(notes)) and notes.has(note)
+  }
+
   unreachable = @left_out.filter(note => not glasses.any(glass => glass.reaches(note)))
   if not unreachable.is_empty() { return :out_of_reach(unreachable.sorted()) }
   if not @left_out.is_empty() { return :too_few_glasses(@left_out.sorted()) }
