@@ -36,8 +36,8 @@ It's written in Stet, whose pages are experimental. It has been tried only in Ch
   note has a note that's played at least as often.
 - The plan's count of drops is the sum of its lines, and no other assignment of the notes that it
   serves has lines that take less.
-- There's a warning just when the tune can't be played with these glasses and this water. Its reason
-  is true, and so is its list of notes.
+- There's a warning just when the tune can't be played with these glasses and this water. It has every
+  left-out note, each with its true reason, and says whether there's too little water.
 - The key that's offered can be played, and no nearer one can. If none is offered, none within two
   octaves of the written key can be played.
 
@@ -86,7 +86,7 @@ checked when one is made. So is the place of a glass that's poured into. A faile
 - An assignment counts as complete even if its lines take more than 750 drops. The page draws it,
   says that there's too little water, and offers the nearest key that fits, if any does.
 - If some notes can't have a glass, those that are played most get one first, and the rest are skipped.
-  The warning is then about those notes, even if there's also too little water for the others.
+  The warning names them, unless the tune has more different notes than there are glasses.
 - Any tune can be moved two octaves up or down, even where no glass reaches it.
 - A glass is in tune within 12 cents.
 - The finger bowl has its own water, which isn't counted. All your fingers are dipped, and dry, together.

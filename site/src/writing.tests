@@ -50,8 +50,14 @@ test "the page says why a tune doesn't fit" {
     ("F4 G4 G4", "Every glass that reaches F4 is needed for another note."),
     ("C2 D2 C7", "No glass here can reach C2, D2 or C7. No other key suits these glasses either."),
     (
-      "C C# D D# E F F# G G# A",
+      "C D E C2 D2 E2 F2 G2 A2 B2",
       "This tune has 10 different notes, and there are only 9 glasses. No other key suits these glasses either.",
+    ),
+    (
+      "C C# D D# E F F# G G# A",
+      "This tune has 10 different notes, and there are only 9 glasses. "
+        + "The notes that have a glass take 881 drops, and there are only 750. "
+        + "No other key suits these glasses either.",
     ),
   )
   tab = open_tab("/")

@@ -18,7 +18,12 @@ pub type Plan {
 }
   claim @drops == @parts.sum(part => part.line)
 
-pub type Trouble = out_of_reach(List<Note>) | too_few_glasses(List<Note>) | too_little_water
+// A note is crowded out if some glasses reach it, and they all have other notes.
+pub data Trouble {
+  out_of_reach: List<Note> = [],
+  crowded_out: List<Note> = [],
+  lacks_water: Bool = false,
+}
 
 pub fn Plan.part_at(self, place: Int) -> Part? {
   claim (result is none) == every part in @parts { part.place != place }
@@ -149,33 +154,31 @@ fn partial_plan(glasses: [Glass], notes: [Note]) -> Plan {
   Plan { ..plan, left_out }
 }
 
-// Why the whole tune can't be played by this plan, or none if it can.
+// Every reason why the whole tune can't be played by this plan, or none if it can.
 pub fn Plan.trouble(self, glasses: [Glass]) -> Trouble? {
   claim never panics
   claim (result is none) == (@left_out.is_empty() and @drops <= total_drops)
-  claim if result is some(:too_little_water) { @drops > total_drops }
-  claim if result is some(:out_of_reach(notes)) {
-    notes.size > 0 and every note: Note {
-      notes.has(note) == (@left_out.has(note) and not is_in_reach(glasses, note))
+  claim if result is some(trouble) { trouble.lacks_water == (@drops > total_drops) }
+  claim if result is some(trouble) {
+    every note: Note {
+      trouble.out_of_reach.has(note) == (@left_out.has(note) and not is_in_reach(glasses, note))
+        and trouble.crowded_out.has(note) == (@left_out.has(note) and is_in_reach(glasses, note))
     }
   }
 
-  claim if result is some(:too_few_glasses(notes)) {
-    notes.size > 0
-      and is_permutation(notes, @left_out)
-      and every note in notes { is_in_reach(glasses, note) }
-  }
-
-  // Nothing that would stop her goes unmentioned.
-  claim if @drops > total_drops { result is some(:too_little_water) }
+  // No note is skipped without a word.
   claim every note in @left_out {
-    result is some(:out_of_reach(notes) | :too_few_glasses(notes)) and notes.has(note)
+    result is some(trouble) and (trouble.out_of_reach + trouble.crowded_out).has(note)
   }
 
-  unreachable = @left_out.filter(note => not glasses.any(glass => glass.reaches(note)))
-  if not unreachable.is_empty() { return :out_of_reach(unreachable.sorted()) }
-  if not @left_out.is_empty() { return :too_few_glasses(@left_out.sorted()) }
-  if @drops > total_drops { :too_little_water } else { none }
+  lacks_water = @drops > total_drops
+  if @left_out.is_empty() and not lacks_water { return none }
+  notes = @left_out.sorted()
+  Trouble {
+    out_of_reach: notes.filter(note => not glasses.any(glass => glass.reaches(note))),
+    crowded_out: notes.filter(note => glasses.any(glass => glass.reaches(note))),
+    lacks_water,
+  }
 }
 
 pub spec fn is_in_reach(glasses: [Glass], note: Note) -> Bool {

@@ -12,13 +12,13 @@ test "each note gets a glass and a line" {
 test "a note that's out of reach is left out, and the rest are still planned" {
   plan = Plan(two_glasses(), [73, 71, 77])
   expect plan.parts.map(part => part.place) == [0, 1]
-  expect plan.trouble(two_glasses()) == Trouble.out_of_reach([73])
+  expect plan.trouble(two_glasses()) == Trouble { out_of_reach: [73] }
 }
 
 test "when two notes need one glass, the earlier one gets it" {
   plan = Plan(two_glasses(), [70, 71])
   expect plan.parts == [Part { note: 70, place: 0, line: 200 }]
-  expect plan.trouble(two_glasses()) == Trouble.too_few_glasses([71])
+  expect plan.trouble(two_glasses()) == Trouble { crowded_out: [71] }
 }
 
 test "in a tune that doesn't fit, a note still moves over for a later one" {
@@ -38,7 +38,7 @@ test "a plan may take every drop, but no more" {
   glasses = [plain_glass(67, 72), Glass { highest: 7950, span: 400, capacity: 400 }]
   expect Plan(glasses, [67, 77]).drops == 750
   expect Plan(glasses, [67, 77]).trouble(glasses) is none
-  expect Plan(glasses, [67, 76]).trouble(glasses) == Trouble.too_little_water
+  expect Plan(glasses, [67, 76]).trouble(glasses) == Trouble { lacks_water: true }
 }
 
 test "the nearest key needs both the glasses and the water" {

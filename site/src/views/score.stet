@@ -102,16 +102,31 @@ fn describe_shift(semitones: Int) -> Text {
 }
 
 fn explain(trouble: Trouble) -> Text {
-  count = song.tune.notes().size
-  if count > places {
-    return "This tune has {count} different notes, and there are only {places} glasses."
+  var reasons = reasons_for_skipping(trouble)
+  if trouble.lacks_water {
+    taker = if reasons.is_empty() { "This key takes" } else { "The notes that have a glass take" }
+    reasons.push("{taker} {song.plan.drops} drops, and there are only {total_drops}.")
   }
 
-  match trouble {
-    :out_of_reach(notes) => "No glass here can reach {names(notes)}."
-    :too_few_glasses(notes) => "Every glass that reaches {names(notes)} is needed for another note."
-    :too_little_water => "This key takes {song.plan.drops} drops, and there are only {total_drops}."
+  reasons.join(" ")
+}
+
+fn reasons_for_skipping(trouble: Trouble) -> List<Text> {
+  count = song.tune.notes().size
+  if count > places {
+    return ["This tune has {count} different notes, and there are only {places} glasses."]
   }
+
+  var reasons = List<Text>()
+  if not trouble.out_of_reach.is_empty() {
+    reasons.push("No glass here can reach {names(trouble.out_of_reach)}.")
+  }
+
+  if not trouble.crowded_out.is_empty() {
+    reasons.push("Every glass that reaches {names(trouble.crowded_out)} is needed for another note.")
+  }
+
+  reasons
 }
 
 fn names(notes: [Note]) -> Text {
