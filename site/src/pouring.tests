@@ -1,6 +1,6 @@
 import test_tabs { css, open_tab, wait }
 import ./helpers {
-  QuietSpeaker, advice, drops_in, hold_button, number_in, on_glass, pour_to_lines, tally,
+  QuietSpeaker, advice, drops_in, hold_button, hold_key, number_in, on_glass, pour_to_lines, tally,
 }
 import ./sound/speaker { Speaker }
 
@@ -129,6 +129,15 @@ test "a key that takes more water than there is still gets its lines, and says s
   tab.click("Move it 1 semitone up")
   pour_to_lines(tab)
   expect tab.count(css(".task.tuned")) == 6
+}
+
+test "if no glass can spare any water, she isn't sent to look for one" {
+  tab = open_tab("/")
+  tab.type("Tune", "Amazing Grace")
+  for _ in 0..2 { tab.click("A semitone lower") }
+  pour_to_lines(tab)
+  hold_key(tab, "1", 1s)
+  expect advice(tab) == "The jug is empty, and no glass has water to spare."
 }
 
 test "the water in the jug falls as it's poured, and rises as it's taken back" {
