@@ -140,6 +140,26 @@ test "if no glass can spare any water, she isn't sent to look for one" {
   expect advice(tab) == "The jug is empty, and no glass has water to spare."
 }
 
+test "with the jug empty, she's sent to another glass just when a card shows water to spare" {
+  tab = open_tab("/")
+  tab.type("Tune", "Happy Birthday")
+  for _ in 0..each(0..3) { tab.click("A semitone lower") }
+  if each(true, false) { pour_to_lines(tab) }
+
+  // This ends at glass 1, which has no line for the advice to remark on.
+  for number in [3, 2, 1] { hold_button(tab, "Pour into glass {number}", 8s) }
+  expect tally(tab).starts_with("0 in the jug")
+
+  var can_spare = false
+  for place, task in tab.texts(css(".task")) {
+    if task.starts_with("take out") or (task == "spare" and drops_in(tab, place + 1) > 0) {
+      can_spare = true
+    }
+  }
+
+  expect advice(tab).contains("Hold −") == can_spare
+}
+
 test "the water in the jug falls as it's poured, and rises as it's taken back" {
   tab = open_tab("/")
   height = -number_in(tab, css("#jug .surface"), "cy")
