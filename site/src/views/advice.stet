@@ -9,7 +9,6 @@ import ../state/recital
 import ../state/song
 
 const dry_finger = "Your finger is drying. Dip it in the bowl."
-const empty_jug = "The jug is empty. Hold − to take water from a glass that can spare it."
 
 pub view Advice() {
   <p class="advice" class.bravo={recital.is_finished} role="status">
@@ -35,7 +34,17 @@ fn on_pouring() -> Text? {
   }
 
   if song.plan.part_at(pour.place)?.line == drops { return "Right on the line." }
-  if dinner.water.jug == 0 { empty_jug } else { none }
+  if dinner.water.jug == 0 { on_empty_jug() } else { none }
+}
+
+fn on_empty_jug() -> Text {
+  for place, drops in dinner.water.levels {
+    if drops > (song.plan.part_at(place)?.line else 0) {
+      return "The jug is empty. Hold − to take water from a glass that can spare it."
+    }
+  }
+
+  "The jug is empty, and no glass has water to spare."
 }
 
 fn on_listening() -> Text? {
@@ -88,6 +97,6 @@ fn on_tuning() -> Text? {
     return "Hold − under glass {part.place + 1} to bring it down to its line."
   }
 
-  if dinner.water.jug == 0 { return empty_jug }
+  if dinner.water.jug == 0 { return on_empty_jug() }
   "Hold + under glass {part.place + 1} to pour up to its line."
 }
