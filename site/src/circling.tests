@@ -77,3 +77,14 @@ test "a key that's let go after a dialog has opened doesn't stick" {
   tab.key_up("4")
   expect tab.count(css(".finger")) == 0
 }
+
+test "playing a glass just after picking a tune doesn't pick one whose title begins with its key" {
+  tab = open_tab("/")
+  tab.store(:local, "own-tune", `{"title": "3 Blind Mice", "notes": "E D C-"}`)
+
+  // Asking about layout moves the test to Chromium, where a select searches for what's typed.
+  _ = tab.bounding_box("Tune")
+  tab.focus("Tune")
+  tab.press("3")
+  expect tab.value("Tune") == "0"
+}
