@@ -88,3 +88,23 @@ test "playing a glass just after picking a tune doesn't pick one whose title beg
   tab.press("3")
   expect tab.value("Tune") == "0"
 }
+
+test "on any kind of control, a number key plays or dips and does nothing else, even as it repeats" {
+  set_time_limit(120s)
+  tab = open_tab("/")
+  _ = tab.bounding_box("Tune")
+  control = each("Tune", "Pour into glass 1", "Listen", "The notes")
+  for number in 0..=9 {
+    // A select searches for all that's been typed in the last second, until it loses the focus.
+    tab.focus("Mute")
+    tab.focus(control)
+    tab.store(:local, "own-tune", "\{\"title\": \"{number} bells\", \"notes\": \"C\"}")
+    before = tab.texts(css(".bead, .drops, .tools button"))
+    tab.key_down("{number}")
+    tab.key_repeat("{number}")
+    expect tab.count(css(".finger")) == min(number, 1)
+    expect tab.count(on_glass(number, ".finger")) == min(number, 1)
+    tab.key_up("{number}")
+    expect tab.texts(css(".bead, .drops, .tools button")) == before
+  }
+}
