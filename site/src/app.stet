@@ -61,11 +61,20 @@ view SoundButton() {
   </button>
 }
 
-// This goes by where a key is, since some layouts need Shift for their digits.
 fn press_key(event: KeyEvent) {
   Speaker.wake()
-  if event.repeat or event.ctrl or event.alt or event.meta { return }
-  digit = event.code.strip_prefix("Digit") else event.code.strip_prefix("Numpad") else return
-  number = digit.to_int() else return
+  if event.ctrl or event.alt or event.meta { return }
+  number = number_on_key(event) else return
+
+  // Otherwise the list of tunes would search for a title that begins with it.
+  event.prevent_default()
+  if event.repeat { return }
   if number == 0 { playing.dip() } else { playing.circle(:keyboard(event.code), number - 1) }
+}
+
+// The top row goes by where a key is, since some layouts need Shift for their digits. The keypad
+// goes by what it types, since its keys are arrows without Num Lock.
+fn number_on_key(event: KeyEvent) -> Int? {
+  if event.code == "Numpad{event.key}" { return event.key.to_int() }
+  event.code.strip_prefix("Digit")?.to_int()
 }
