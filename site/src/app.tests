@@ -1,4 +1,4 @@
-import test_tabs { css, open_tab }
+import test_tabs { css, open_tab, role, wait }
 import ./helpers { drops_in, hold_key, on_glass, pour_to_lines, tally }
 
 with test_tabs
@@ -13,6 +13,13 @@ test "a card tells its glass's range" {
   tab = open_tab("/")
   expect tab.attribute(on_glass(2, ".place-card"), "data-tip")
     == "Amber goblet, from C♯5 down to A4"
+}
+
+test "a glass's range can be seen with the keyboard alone" {
+  tab = open_tab("/")
+  tab.press_in("Pour into glass 1", "tab")
+  wait(1s)
+  expect tab.texts(role(:tooltip)) == ["Amber goblet, from C♯5 down to A4"]
 }
 
 test "the whole table fits on the screen, and nothing spills out of a card" {
