@@ -22,6 +22,20 @@ test "a glass's range can be seen with the keyboard alone" {
   expect tab.texts(role(:tooltip)) == ["Amber goblet, from C♯5 down to A4"]
 }
 
+test "going through the page with Tab shows every tip, apart from a disabled button's" {
+  set_time_limit(120s)
+  tab = open_tab("/")
+  tab.focus("Other glasses")
+  var seen = Set<Text>()
+  while not tab.is_focused("Wet your finger") {
+    tab.press("tab")
+    wait(400ms)
+    for tip in tab.texts(role(:tooltip)) { seen.add(tip) }
+  }
+
+  expect seen.size == tab.count(css("[data-tip]:not([disabled])"))
+}
+
 test "the whole table fits on the screen, and nothing spills out of a card" {
   set_time_limit(120s)
   tab = open_tab("/")
