@@ -1,4 +1,4 @@
-import test_tabs { css, open_tab, wait }
+import test_tabs { BrowserTab, css, open_tab, wait }
 import ./helpers { QuietSpeaker, advice, circle_goblet, glow, hold_key, on_glass }
 import ./sound/speaker { Speaker }
 
@@ -78,12 +78,17 @@ test "a key that's let go after a dialog has opened doesn't stick" {
   expect tab.count(css(".finger")) == 0
 }
 
-test "playing a glass just after picking a tune doesn't pick one whose title begins with its key" {
+// Only in Chromium does a select open, and search for what's typed. Asking about layout moves a
+// test there.
+fn open_in_chromium() -> BrowserTab {
   tab = open_tab("/")
-  tab.store(:local, "own-tune", `{"title": "3 Blind Mice", "notes": "E D C-"}`)
-
-  // Asking about layout moves the test to Chromium, where a select searches for what's typed.
   _ = tab.bounding_box("Tune")
+  tab
+}
+
+test "playing a glass just after picking a tune doesn't pick one whose title begins with its key" {
+  tab = open_in_chromium()
+  tab.store(:local, "own-tune", `{"title": "3 Blind Mice", "notes": "E D C-"}`)
   tab.focus("Tune")
   tab.press("3")
   expect tab.value("Tune") == "0"
@@ -91,8 +96,7 @@ test "playing a glass just after picking a tune doesn't pick one whose title beg
 
 test "on any kind of control, a number key plays or dips and does nothing else, even as it repeats" {
   set_time_limit(120s)
-  tab = open_tab("/")
-  _ = tab.bounding_box("Tune")
+  tab = open_in_chromium()
   control = each("Tune", "Pour into glass 1", "Listen", "The notes")
   for number in 0..=9 {
     // A select searches for all that's been typed in the last second, until it loses the focus.
@@ -107,4 +111,12 @@ test "on any kind of control, a number key plays or dips and does nothing else, 
     tab.key_up("{number}")
     expect tab.texts(css(".bead, .drops, .tools button")) == before
   }
+}
+
+test "a key that's let go while the list of tunes is open doesn't stick" {
+  tab = open_in_chromium()
+  tab.key_down("4")
+  tab.click("Tune")
+  tab.key_up("4")
+  expect tab.count(css(".finger")) == 0
 }
