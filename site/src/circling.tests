@@ -139,3 +139,10 @@ test "however a control that opens something is worked, a key that's then let go
     tab.press("escape")
   }
 }
+
+test "a chord can be played while the list of tunes has the focus" {
+  tab = open_tab("/")
+  tab.focus("Tune")
+  for key in ["2", "4", "5"] { tab.key_down(key) }
+  expect tab.count(css(".finger")) == 3
+}

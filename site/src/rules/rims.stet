@@ -70,6 +70,7 @@ pub fn Rims.slide(edit self, owner: Owner, place: Int, x: F64, y: F64) {
 }
 
 pub fn Rims.lift(edit self, owner: Owner) { @fingers.retain(finger => finger.owner != owner) }
+pub fn Rims.lift_keys(edit self) { @fingers.retain(finger => finger.owner is not :keyboard(_)) }
 pub fn Rims.lift_all(edit self) { @fingers.clear() }
 pub fn Rims.dip(edit self) { @wetness = 1.0 }
 

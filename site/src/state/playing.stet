@@ -29,6 +29,8 @@ pub fn lift(owner: Owner) {
   @rims.lift(owner)
 }
 
+pub fn lift_keys() { @rims.lift_keys() }
+
 pub fn clink(place: Int) { Speaker.clink(hertz_at(place)) }
 
 fn hertz_at(place: Int) -> F64 { pitch.hertz(dinner.water.pitch_at(place)) }

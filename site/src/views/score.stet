@@ -11,15 +11,14 @@ import ../state/recital
 import ../state/song
 import ./composer { Composer }
 import ./melody { Melody }
+import ../state/playing
 
 pub view Score() {
   var is_composing = false
 
   <section class="score light" aria-label="The tune">
     <div class="tools">
-      <select aria-label="Tune" value={song.choice} on.change={song.choose(value)}>
-        for number, tune in song.book key number { <option value="{number}">{tune.title}</option> }
-      </select>
+      <TunePicker/>
       <button aria-label="Write a tune" on.click={@is_composing = true}>
         <Icon name={icons.feather}/><span class="wide-only">"Write a tune"</span>
       </button>
@@ -42,6 +41,23 @@ pub view Score() {
     if song.trouble is some(trouble) { <Warning trouble={trouble}/> }
     if @is_composing { <Composer on.close={@is_composing = false}/> }
   </section>
+}
+
+// An open list takes the keyboard, so a key that's let go meanwhile is never reported.
+view TunePicker() {
+  <select
+    aria-label="Tune"
+    value={song.choice}
+    on.change={song.choose(value)}
+    on.pointerdown={playing.lift_keys()}
+    on.keydown={if may_open_list(event) { playing.lift_keys() }}
+  >
+    for number, tune in song.book key number { <option value="{number}">{tune.title}</option> }
+  </select>
+}
+
+fn may_open_list(event: KeyEvent) -> Bool {
+  event.key is " " | "Enter" | "F4" | "ArrowUp" | "ArrowDown"
 }
 
 view ListenButton() {
@@ -123,7 +139,9 @@ fn reasons_for_skipping(trouble: Trouble) -> List<Text> {
   }
 
   if not trouble.crowded_out.is_empty() {
-    reasons.push("Every glass that reaches {names(trouble.crowded_out)} is needed for another note.")
+    reasons.push(
+      "Every glass that reaches {names(trouble.crowded_out)} is needed for another note."
+    )
   }
 
   reasons
