@@ -102,3 +102,17 @@ test "listening ends when it's stopped, or another tune is chosen" {
   wait(12s)
   expect tab.is_visible("Listen") and tab.count(css(".finger, .ringing")) == 0
 }
+
+fn is_next_bead_in_view(tab: BrowserTab) -> Bool {
+  tab.bounding_box(css("[aria-current=step]")).overlaps(tab.bounding_box("The notes"))
+}
+
+test "a new tune is shown from its beginning, though she had looked at the end of the last" {
+  tab = open_tab("/")
+  tab.set_reduced_motion(true)
+  tab.type("Tune", "Ode to Joy")
+  tab.scroll_by("The notes", 2000, 0)
+  expect not is_next_bead_in_view(tab)
+  tab.type("Tune", "Happy Birthday")
+  expect is_next_bead_in_view(tab)
+}
