@@ -116,3 +116,26 @@ test "a new tune is shown from its beginning, though she had looked at the end o
   tab.type("Tune", "Happy Birthday")
   expect is_next_bead_in_view(tab)
 }
+
+type Change = pick | rewrite | transpose
+
+test "however the tune changes, begun or not, the bead that she's to play comes into view" {
+  set_time_limit(120s)
+  tab = open_tab("/")
+  tab.set_reduced_motion(true)
+  tab.set_frame_rate(10)
+
+  // Glass 4 is already in tune for F.
+  tab.store(:local, "own-tune", "\{\"notes\": \"{"F ".repeat(40)}\"}")
+  tab.type("Tune", "My tune")
+  if each(false, true) { hold_key(tab, "4", 1s) }
+  tab.scroll_by("The notes", 2000, 0)
+  expect not is_next_bead_in_view(tab)
+  match each(Change.pick, :rewrite, :transpose) {
+    :pick => tab.type("Tune", "Ode to Joy")
+    :rewrite => tab.store(:local, "own-tune", "\{\"notes\": \"{"G ".repeat(40)}\"}")
+    :transpose => tab.click("A semitone higher")
+  }
+
+  expect is_next_bead_in_view(tab)
+}
