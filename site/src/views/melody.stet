@@ -18,7 +18,7 @@ pub view Melody() {
 
   // Scrolling a bead into view could move the whole page, and a rim from under a finger.
   task keep_up {
-    restart on @current
+    restart on @current, song.tune
 
     index = @current else return
     Window.scroll(
