@@ -5,6 +5,10 @@ test "a note is in the fifth octave unless it says otherwise" {
   expect notes_of("G4, C6 |\n A3") == [67, 84, 57]
 }
 
+test "any kind of space separates notes, as in text that's pasted from a web page" {
+  expect notes_of("C\u{a0}D\u{3000}E\u{2028}F \u{2009}") == [72, 74, 76, 77]
+}
+
 test "sharps and flats can be typed either way, and may cross an octave" {
   expect notes_of("F# F♯ bb B♭4 Cb B#") == [78, 78, 82, 70, 71, 84]
 }
