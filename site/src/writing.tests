@@ -27,6 +27,12 @@ test "a tune of the player's own is planned, and is still there after a reload" 
   expect tab.value("Notes") == "g4 C E6- C"
 }
 
+test "a title that's only spaces, of any kind, counts as none" {
+  tab = open_tab("/")
+  tab.store(:local, "own-tune", `{"title": " \u00a0\u3000", "notes": "C"}`)
+  expect tab.texts(css("option")).last() == "My tune"
+}
+
 test "a misprint is named, typing plays nothing, and closing keeps the draft" {
   tab = open_tab("/")
   tab.click("Write a tune")

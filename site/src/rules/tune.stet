@@ -1,4 +1,5 @@
 // Tunes, and the way that they're written down, as in "C C G G A A G-".
+import unicode
 import ./pitch { Note, highest_note }
 
 pub const max_steps = 200
@@ -25,7 +26,7 @@ pub fn parse(title: Str, notes: Str, lyrics: Str = "") -> Written {
 
   syllables = lyrics.words().list()
   var steps = List<Step>()
-  for word in notes.replace("|", " ").replace(",", " ").words() {
+  for word in unicode.words(notes.replace("|", " ").replace(",", " ")) {
     if steps.size == max_steps { fail Misprint.too_long }
     step = parse_step(word) else fail Misprint.not_a_note(word)
     steps.push(Step { ..step, syllable: syllables.get(steps.size) else "" })

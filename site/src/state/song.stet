@@ -1,6 +1,7 @@
 // The tune that's chosen, and the plan for playing it on these glasses.
 import json { Json }
 import storage
+import unicode
 import ../rules/pitch
 import ../rules/plan { Part, Plan, nearest_shift }
 import ../rules/songbook { songs }
@@ -31,8 +32,8 @@ pub live trouble = @plan.trouble(dinner.glasses)
 pub live better_shift = nearest_shift(dinner.glasses, @written, @shift)
 
 fn songs_with(own: Manuscript) -> List<Written> {
-  title = if own.title.is_blank() { "My tune" } else { own.title.trim() }
-  parsed = parse(title, own.notes) catch _ { return songs }
+  title = unicode.trim(own.title)
+  parsed = parse(if title.is_empty() { "My tune" } else { title }, own.notes) catch _ { return songs }
   songs + [parsed]
 }
 
