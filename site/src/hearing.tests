@@ -42,3 +42,9 @@ test "a dry finger's squeak is heard" {
   last = Speaker.sing.calls[Speaker.sing.calls.size - 1].args
   expect last.squeak > 0.99 and last.tone < 0.2
 }
+
+test "Listen starts the sound even if it gets only a click, as from a screen reader" {
+  tab = open_tab("/")
+  tab.fire_event("Listen", "click")
+  expect tab.is_visible("Stop") and Speaker.wake.calls.size > 0
+}
