@@ -111,6 +111,16 @@ def the_very_first_click_or_tap_on_a_glass_clinks_at_its_pitch(open_tab):
 
 
 @check
+def each_button_that_makes_a_sound_is_heard_the_first_time_however_it_is_pressed(open_tab):
+    for button in (".tools .primary", ".pour-all", '[aria-label="Pour into glass 1"]'):
+        for press in (studio.Tab.click, studio.Tab.tap, studio.Tab.activate):
+            tab = open_tab(seconds=1)
+            press(tab, button)
+            tab.wait(0.3)
+            expect(f"the peak for {press.__name__} on {button}", tab.finish().peak(), least=0.01)
+
+
+@check
 def water_drips_as_it_is_poured_and_lowers_a_ringing_glass(open_tab):
     tab = open_tab(seconds=10)
     tab.click('[aria-label="Pour into glass 9"]', held_for=1)

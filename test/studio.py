@@ -113,6 +113,11 @@ class Tab:
         self.wait(held_for)
         self.call("Input.dispatchMouseEvent", type="mouseReleased", **mouse)
 
+    def activate(self, selector):
+        """Sends a click with no press before it, as a screen reader may."""
+        self.call("Runtime.evaluate", userGesture=True,
+                  expression=f"document.querySelector({json.dumps(selector)}).click()")
+
     def tap(self, selector):
         finger = self.middle_of(selector)
         self.call("Input.dispatchTouchEvent", type="touchStart", touchPoints=[finger])
