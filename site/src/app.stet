@@ -18,6 +18,8 @@ view Page() {
     // A mouse may start the sound as it's pressed, but a finger only as it's lifted.
     on.pointerdown={Speaker.wake()}
     on.pointerup={Speaker.wake()}
+    // A screen reader may send only a click.
+    on.click={Speaker.wake()}
     on.keydown={press_key(event)}
     on.keyup={playing.lift(:keyboard(event.code))}
   >

@@ -2,6 +2,7 @@
 import icons { Icon }
 import ../rules/cupboard { Piece }
 import ../rules/water { total_drops }
+import ../sound/speaker { Speaker }
 import ../state/dinner
 import ../state/pouring { Direction }
 import ./glassware { Jug, Shadow, StillWater, jug_shape }
@@ -51,7 +52,12 @@ pub view TippedJug(piece: Piece, drops: Int, direction: Direction) {
 
 // It pours for as long as it's held. A screen reader sends only a click, which pours one drop.
 pub view PourButton(place: Int, direction: Direction) {
-  fn start() { pouring.start(place, direction) }
+  fn start() {
+    // The page wakes the speaker for this press too, but only after the first drop has fallen.
+    Speaker.wake()
+    pouring.start(place, direction)
+  }
+
   fn finish() { pouring.finish(place, direction) }
 
   <button
