@@ -18,6 +18,20 @@ It's written in Stet, whose pages are experimental. It has been tried only in Ch
     stet test --scripts    # also records the sound, which needs Python 3.10 or later
     stet prove
 
+## Questions for the owner
+
+- **Should a near miss on water count as enough?** `F4 A4 B4 D G` takes 751 drops, so it gets a warning,
+  though all five glasses can be in tune with 750. The lines could be drawn a little low instead.
+- **Should notes be skipped when there's too little water?** They all get lines, and "Pour for me" fills
+  from the left. The tune then waits on an unfilled glass until you move water or change the key.
+- **Should replacing something be undoable?** Saving a tune replaces your last one, and "Other glasses"
+  discards your tuning. Neither asks first.
+- **Should you be able to play along with "Listen"?** Its finger takes a rim from yours, and you have to
+  press again.
+- **Should `AB` be refused?** Case is ignored, so it's read as A flat, even if you only missed a space.
+- **Should a key be able to clink a glass?** Only a tap does. The hint about the keys is also hidden in
+  a narrow or zoomed window.
+
 ## What's proved
 
 **Water**
@@ -36,10 +50,11 @@ It's written in Stet, whose pages are experimental. It has been tried only in Ch
   note has a note that's played at least as often.
 - The plan's count of drops is the sum of its lines, and no other assignment of the notes that it
   serves has lines that take less.
-- There's a warning just when the tune can't be played with these glasses and this water. It has every
-  left-out note, each with its true reason, and says whether there's too little water.
-- The key that's offered can be played, and no nearer one can. If none is offered, none within two
-  octaves of the written key can be played.
+- A tune *fits* if every note can have a glass, with lines that take no more than 750 drops. There's a
+  warning just when it doesn't. The warning has every left-out note, each with its true reason, and
+  says whether the lines take too much water.
+- The key that's offered fits, and no nearer one does. If none is offered, none within two octaves of
+  the written key fits.
 
 **"Pour for me"**
 - Each pour that it chooses takes a glass toward its line and not past it, or takes water from a
@@ -71,9 +86,10 @@ checked when one is made. So is the place of a glass that's poured into. A faile
 - All that the page shows, including the counts of drops, the warnings' words, and where the lines and
   the water are drawn.
 - That steady circling builds a tone, that it lingers, and that a dry finger squeaks.
-- That what's typed is read as the right notes and lengths, and that your tune is kept.
+- That what's typed is read as the right notes and lengths, and that your tune and your draft are kept.
 - That of two notes that are played equally often, the first in the tune is served first.
-- That "Pour for me" leaves a spare glass alone unless it needs the water.
+- That "Pour for me" leaves a spare glass alone unless it needs the water, and that it pours what there
+  is when there's too little.
 - Following you through the tune, and "Listen".
 - That each built-in song can be played on each of the 512 tables, in some key.
 - The sound. test/sound.py plays the built page in Chromium and measures its samples: each glass's
