@@ -33,7 +33,10 @@ pub live better_shift = nearest_shift(dinner.glasses, @written, @shift)
 
 fn songs_with(own: Manuscript) -> List<Written> {
   title = unicode.trim(own.title)
-  parsed = parse(if title.is_empty() { "My tune" } else { title }, own.notes) catch _ { return songs }
+  parsed = parse(if title.is_empty() { "My tune" } else { title }, own.notes) catch _ {
+    return songs
+  }
+
   songs + [parsed]
 }
 

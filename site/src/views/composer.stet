@@ -8,7 +8,10 @@ live verdict = check_draft()
 type Verdict = readable(steps: Int, notes: Int) | unreadable(Misprint)
 
 fn check_draft() -> Verdict {
-  parsed = tune.parse(song.draft.title, song.draft.notes) catch misprint { return :unreadable(misprint) }
+  parsed = tune.parse(song.draft.title, song.draft.notes) catch misprint {
+    return :unreadable(misprint)
+  }
+
   :readable(parsed.steps.size, parsed.notes().size)
 }
 

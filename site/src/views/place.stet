@@ -30,7 +30,12 @@ view Place(place: Int, piece: Piece) {
     style.--hue="{piece.hue}"
   >
     <Instrument place={place} piece={piece}/>
-    <div class="place-card" tabindex="0" data-tip-side="top" data-tip="{piece.label}, {range_of(piece.glass())}">
+    <div
+      class="place-card"
+      tabindex="0"
+      data-tip-side="top"
+      data-tip="{piece.label}, {range_of(piece.glass())}"
+    >
       <span class="seal">"{place + 1}"</span>
       <Sounding cents={dinner.water.pitch_at(place)}/>
       <Task place={place} drops={@drops}/>
