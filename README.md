@@ -18,19 +18,22 @@ It's written in Stet, whose pages are experimental. It has been tried only in Ch
     stet test --scripts    # also records the sound, which needs Python 3.10 or later
     stet prove
 
-## Questions for the owner
+## Laying the table
 
-- **Should a near miss on water count as enough?** `F4 A4 B4 D G` takes 751 drops, so it gets a warning,
-  though all five glasses can be in tune with 750. The lines could be drawn a little low instead.
-- **Should notes be skipped when there's too little water?** They all get lines, and "Pour for me" fills
-  from the left. The tune then waits on an unfilled glass until you move water or change the key.
-- **Should replacing something be undoable?** Saving a tune replaces your last one, and "Other glasses"
-  discards your tuning. Neither asks first.
-- **Should you be able to play along with "Listen"?** Its finger takes a rim from yours, and you have to
-  press again.
-- **Should `AB` be refused?** Case is ignored, so it's read as A flat, even if you only missed a space.
-- **Should a key be able to clink a glass?** Only a tap does. The hint about the keys is also hidden in
-  a narrow or zoomed window.
+- **"Cupboard"** shows all eighteen glasses. Press one to bring it out or put it away. The table holds
+  one to twelve. A glass comes out empty, at the right end, and one that's put away gives its water to
+  the jug. The lines are drawn again, and the tune starts over.
+- **The arrows on a card** move its glass one place. **"Line them up"** orders the glasses by their
+  notes, lowest on the left, and then the spare ones as they stood. A moved glass keeps its water, its
+  note and its line, and you keep your place in the tune.
+- **Numbers and keys go by place.** Q, W and E play places 10, 11 and 12.
+- **"Lay the table for this tune"** is in the warning whenever some twelve glasses or fewer would fit
+  the tune, in some key. It takes the nearest such key, and the lower in a tie. It lays the glasses whose
+  lines take the least water, lined up and with none spare, and leaves the pouring to you. If nothing
+  would fit, the warning says that the cupboard can't help.
+- **Any change to the table** stops "Listen" and any pour, and lifts every finger. A ringing glass takes
+  its tone with it, and one that's put away falls silent.
+- **"Other glasses"** lays one of 512 tables of nine. A reload brings back the first.
 
 ## What's proved
 
@@ -96,6 +99,19 @@ checked when one is made. So is the place of a glass that's poured into. A faile
   pitch to a cent, its purity, its building and lingering, the squeak, clinks, drips, a whole tune,
   muting, and nine glasses without clipping. It renders them into a buffer, on a simulated clock, so it
   can't notice a real speaker's dropouts, or whether the sound is pleasant.
+
+## What the owner has settled
+
+- A near miss on water isn't enough. `F4 A4 B4 D G` takes 751 drops on the first table, so it gets a
+  warning, though all five glasses can be in tune with 750.
+- No note is skipped for lack of water. They all get lines, and "Pour for me" fills from the left. The
+  tune then waits on an unfilled glass until you move water, or change the key or the glasses.
+- Saving a tune replaces your last one, and "Other glasses" discards your tuning. Neither asks first, or
+  can be undone.
+- You can't play along with "Listen". Its finger takes a rim from yours, and you have to press again.
+- Case is ignored in a tune, so `AB` is read as A flat.
+- Only a tap clinks a glass, and no key does. The hint about the keys is hidden in a narrow or zoomed
+  window.
 
 ## Where the brief was silent
 
