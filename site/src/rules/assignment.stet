@@ -5,20 +5,11 @@ import ./pitch { Note }
 
 // Every note has a glass that can reach it, and no two notes share one.
 pub spec fn is_assignment(glasses: [Glass], notes: [Note], places: [Int]) -> Bool {
-  places.size == notes.size and is_beginning(glasses, notes, places)
-}
-
-// The same, for as many of the notes as have been given a glass so far.
-spec fn is_beginning(glasses: [Glass], notes: [Note], places: [Int]) -> Bool {
-  places.size <= notes.size and every i in 0..places.size {
+  places.size == notes.size and every i in 0..places.size {
     0 <= places[i] < glasses.size
       and glasses[places[i]].reaches(notes[i])
       and every earlier in 0..i { places[earlier] != places[i] }
   }
-}
-
-spec fn begins_with(places: [Int], chosen: [Int]) -> Bool {
-  chosen.size <= places.size and every i in 0..chosen.size { places[i] == chosen[i] }
 }
 
 pub fn fill_lines(glasses: [Glass], notes: [Note], places: [Int]) -> List<Int> {
@@ -39,7 +30,10 @@ pub fn drops_needed(glasses: [Glass], notes: [Note], places: [Int]) -> Int {
 }
 
 // Finds an assignment if there is one. There's only one jug, so it picks one that takes the least
-// water.
+// water. In a tie, the earlier notes get the earlier glasses.
+//
+// It goes along the glasses, and keeps one draft for each set of notes that they could have served.
+// If the glasses go from low to high, only a few notes are in doubt at once, so the drafts are few.
 pub fn assign(glasses: [Glass], notes: [Note]) -> List<Int>? {
   claim terminates
   claim if result is some(places) { is_assignment(glasses, notes, places) }
@@ -47,7 +41,13 @@ pub fn assign(glasses: [Glass], notes: [Note]) -> List<Int>? {
     if is_assignment(glasses, notes, other) { is_as_good(glasses, notes, result, other) }
   }
 
-  best_completion(glasses, notes, [])
+  var drafts: List<Draft> = [Draft { drops: 0, places: List.filled(notes.size, no_glass) }]
+  for place in 0..glasses.size {
+    drafts = thriftiest(ways_on(glasses, notes, drafts, place))
+    if drafts.is_empty() { return none }
+  }
+
+  drafts.filter(draft => not draft.places.has(no_glass)).min_by(draft => draft.drops)?.places
 }
 
 pub spec fn is_as_good(glasses: [Glass], notes: [Note], found: List<Int>?, other: [Int]) -> Bool {
@@ -55,54 +55,52 @@ pub spec fn is_as_good(glasses: [Glass], notes: [Note], found: List<Int>?, other
     and drops_needed(glasses, notes, places) <= drops_needed(glasses, notes, other)
 }
 
-// Tries every way to go on from the glasses that are already chosen. Only a few glasses reach any
-// one note, so there are never many.
-fn best_completion(glasses: [Glass], notes: [Note], chosen: [Int]) -> List<Int>? {
-  proved require is_beginning(glasses, notes, chosen)
-  claim if result is some(places) { is_assignment(glasses, notes, places) }
-  claim every other: List<Int> {
-    if is_assignment(glasses, notes, other) and begins_with(other, chosen) {
-      is_as_good(glasses, notes, result, other)
-    }
+// An assignment in the making, in which a note's place may still be `no_glass`.
+data Draft { drops: Int, places: List<Int> }
+Draft is Ordered
+
+const no_glass = -1
+
+fn Draft.served(self) -> List<Bool> { @places.map(place => place != no_glass) }
+
+// The glass at `place` is either left spare, or takes a note that has none. A draft is dropped if
+// it leaves a note that no later glass reaches.
+fn ways_on(glasses: [Glass], notes: [Note], drafts: [Draft], place: Int) -> List<Draft> {
+  var ways: List<Draft> = drafts
+  for i, note in notes {
+    if not glasses[place].reaches(note) { continue }
+    line = glasses[place].fill_line(note)
+    ways += drafts
+      .filter(draft => draft.places[i] == no_glass)
+      .map(draft => draft.giving(i, place, line))
   }
 
-  decreases notes.size - chosen.size
-
-  next = chosen.size
-  if next == notes.size { return chosen }
-
-  var best: List<Int>? = none
-  for place, glass in glasses {
-    // No assignment that gives the next note an earlier glass is better than `best`.
-    invariant every other: List<Int> {
-      if is_assignment(glasses, notes, other)
-          and begins_with(other, chosen)
-          and other[next] < place {
-        is_as_good(glasses, notes, best, other)
-      }
-    }
-
-    if chosen.has(place) or not glass.reaches(notes[next]) { continue }
-    best = thriftier(glasses, notes, best, best_completion(glasses, notes, chosen + [place]))
-  }
-
-  best
+  can_wait = notes.map(note => glasses[place + 1..].any(glass => glass.reaches(note)))
+  ways.filter(way => way.leaves_only(can_wait))
 }
 
-fn thriftier(
-  glasses: [Glass],
-  notes: [Note],
-  take a: List<Int>?,
-  take b: List<Int>?,
-) -> List<Int>? {
-  proved require if a is some(places) { is_assignment(glasses, notes, places) }
-  proved require if b is some(places) { is_assignment(glasses, notes, places) }
+fn Draft.giving(take self, i: Int, place: Int, line: Int) -> Draft {
+  @places[i] = place
+  @drops += line
+  self
+}
 
-  first = a else return b
-  second = b else return first
-  if drops_needed(glasses, notes, second) < drops_needed(glasses, notes, first) {
-    second
-  } else {
-    first
+fn Draft.leaves_only(self, can_wait: [Bool]) -> Bool {
+  for i, place in @places {
+    if place == no_glass and not can_wait[i] { return false }
   }
+
+  true
+}
+
+// Drafts that serve the same notes can be finished in the same ways, so only the best is kept.
+fn thriftiest(drafts: [Draft]) -> List<Draft> {
+  var best = Map<List<Bool>, Draft>()
+  for draft in drafts {
+    served = draft.served()
+    if best.get(served) is some(rival) and rival <= draft { continue }
+    best[served] = draft
+  }
+
+  best.values()
 }

@@ -1,3 +1,4 @@
+import ./cupboard { Piece }
 import ./helpers { plain_glass }
 
 test "a note gives up its cheapest glass to one that has no other" {
@@ -19,3 +20,43 @@ test "there's no assignment if a note is out of reach, or two need the same glas
 }
 
 test "no notes need no glasses" { expect assign([], []) == [] }
+
+test "in a tie, the earlier notes get the earlier glasses" {
+  glasses = List.filled(3, plain_glass(70, 74))
+  expect assign(glasses, each([72, 73], [73, 72])) == [0, 1]
+}
+
+// Tries every assignment in order, and keeps the first that takes the least water.
+fn slowly(glasses: [Glass], notes: [Note], chosen: [Int]) -> (Int, List<Int>)? {
+  note = notes.get(chosen.size) else return (0, chosen)
+  var found = List<(Int, List<Int>)>()
+  for place, glass in glasses {
+    if chosen.has(place) or not glass.reaches(note) { continue }
+    (drops, places) = slowly(glasses, notes, chosen + [place]) else continue
+    found.push((drops + glass.fill_line(note), places))
+  }
+
+  found.min_by(((drops, _)) => drops)
+}
+
+// The cupboard's glasses reach from 64 to 88.
+type NearNote = Int where 63 <= it <= 89
+type NoteCount = Int where 0 <= it <= 6
+
+test "the search agrees with trying every assignment" (
+  pieces: [Piece; 12],
+  drawn: [NearNote; 6],
+  count: NoteCount,
+) {
+  glasses = pieces.map(piece => piece.glass())
+  notes = drawn[..count].map(note => Note(note))
+  expect assign(glasses, notes) == slowly(glasses, notes, []).map(((_, places)) => places)
+}
+
+// There are 392,748 ways to assign these.
+test "twelve notes are assigned among all eighteen glasses" {
+  glasses = Piece.all.map(piece => piece.glass())
+  notes = List.filled_by(12, i => Note(72 + i))
+  places = assign(glasses, notes) else panic("there's no assignment")
+  expect drops_needed(glasses, notes, places) == 547
+}
