@@ -50,4 +50,7 @@ pub fn lay(setting: Setting) -> List<Piece> {
   List.filled_by(places, place => Piece.all[2 * place + ((setting >> place) & 1)])
 }
 
-pub fn glasses_of(setting: Setting) -> List<Glass> { lay(setting).map(piece => piece.glass()) }
+pub fn glasses_of(pieces: [Piece]) -> List<Glass> { pieces.map(piece => piece.glass()) }
+
+// The same glasses, in the order that the cupboard keeps them.
+pub fn shelved(pieces: [Piece]) -> List<Piece> { Piece.all.filter(piece => pieces.has(piece)) }
