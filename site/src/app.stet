@@ -3,7 +3,7 @@ import icons { Icon }
 import widgets/tooltips
 import ./sound/speaker { Speaker }
 import ./sound/web_speaker { WebSpeaker }
-import ./state/dinner
+import ./state/arranging
 import ./state/playing
 import ./views/advice { Advice }
 import ./views/finger_bowl { FingerBowl }
@@ -25,7 +25,7 @@ view Page() {
   >
     <header>
       <h1>"A Table of Glasses"</h1>
-      <button class="ghost" aria-label="Other glasses" on.click={dinner.change_glasses()}>
+      <button class="ghost" aria-label="Other glasses" on.click={arranging.change_glasses()}>
         <Icon name={icons.shuffle}/><span class="wide-only">"Other glasses"</span>
       </button>
       <SoundButton/>

@@ -1,5 +1,6 @@
-import test_tabs { open_tab, wait }
-import ./helpers { QuietSpeaker, hold_key, on_glass }
+import test_tabs { css, open_tab, wait }
+import ./helpers { QuietSpeaker, glow, hold_key, on_glass }
+import ./rules/cupboard
 import ./sound/speaker { Speaker }
 
 with test_tabs, Speaker = QuietSpeaker {}
@@ -13,7 +14,10 @@ test "a glass sings at its own pitch, and the sound ends some time after the fin
   heard = Speaker.sing.calls.map(call => call.args)
   expect Speaker.wake.calls.size > 0
   expect heard.all(
-    it => it.place == 0 and it.hertz.to_fixed(1) == first_glass_hertz and it.squeak == 0.0
+    it => it.piece == :ruby_balloon
+      and it.pan == -0.5
+      and it.hertz.to_fixed(1) == first_glass_hertz
+      and it.squeak == 0.0
   )
   expect heard[0].tone < 0.05 and heard[heard.size - 1].tone > 0.95
   wait(10s)
@@ -47,4 +51,23 @@ test "Listen starts the sound even if it gets only a click, as from a screen rea
   tab = open_tab("/")
   tab.fire_event("Listen", "click")
   expect tab.is_visible("Stop") and Speaker.wake.calls.size > 0
+}
+
+test "with other glasses, only those that are still out ring on, and no finger stays" {
+  tab = open_tab("/")
+  for number in 1..=9 { tab.key_down("{number}") }
+  wait(1s)
+  tab.click("Other glasses")
+  count = Speaker.sing.calls.size
+  wait(100ms)
+  expect tab.count(css(".finger")) == 0
+  heard = Speaker.sing.calls[count..].map(call => call.args.piece)
+  hushed = Speaker.hush.calls.map(call => call.args.piece)
+  for place, piece in cupboard.lay(0) {
+    stays = tab.name_of(on_glass(place + 1, "")) == piece.label
+    expect (glow(tab, place + 1) > 0.0) == stays
+    expect heard.has(piece) == stays and hushed.has(piece) == not stays
+  }
+
+  expect heard.all(piece => cupboard.lay(0).has(piece))
 }

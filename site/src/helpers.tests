@@ -1,13 +1,15 @@
 import math { tau }
 import test_tabs { BrowserTab, css, wait }
+import ./rules/cupboard { Piece }
 import ./sound/speaker { Speaker }
 
 pub data QuietSpeaker {}
 
 pub QuietSpeaker is Speaker {
   fn wake(self) {}
-  fn sing(self, _place: Int, _hertz: F64, _tone: F64, _squeak: F64) {}
-  fn clink(self, _hertz: F64) {}
+  fn sing(self, _piece: Piece, _pan: F64, _hertz: F64, _tone: F64, _squeak: F64) {}
+  fn clink(self, _piece: Piece, _hertz: F64) {}
+  fn hush(self, _piece: Piece) {}
   fn drip(self, _fullness: F64) {}
   fn set_muted(self, _is_muted: Bool) {}
 }

@@ -74,14 +74,18 @@ test "a key that has several things wrong with it is warned of them all" {
   expect tab.texts(css(".trouble p")) == [warning]
 }
 
-test "other glasses share the same water and get new lines, even in the middle of a pour" {
+test "other glasses share the same water and get new lines, and stop a pour that's under way" {
   tab = open_tab("/")
   for _ in 0..3 {
     before = List.filled_by(9, place => tab.name_of(on_glass(place + 1, "")))
     tab.click("Pour for me")
     wait(1s)
     tab.click("Other glasses")
-    wait(20s)
+    laid = tally(tab)
+    expect tab.count(css(".tipped-jug")) == 0
+    wait(2s)
+    expect tally(tab) == laid
+    pour_to_lines(tab)
     expect List.filled_by(9, place => tab.name_of(on_glass(place + 1, ""))) != before
     expect tab.texts(css(".fill-line.tuned")).sorted() == ["A5", "C5", "D5", "E5", "F5", "G5"]
     poured = List.filled_by(9, place => drops_in(tab, place + 1)).sum()

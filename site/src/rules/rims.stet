@@ -74,6 +74,12 @@ pub fn Rims.lift_keys(edit self) { @fingers.retain(finger => finger.owner is not
 pub fn Rims.lift_all(edit self) { @fingers.clear() }
 pub fn Rims.dip(edit self) { @wetness = 1.0 }
 
+// `origins` has, for each glass that's now on the table, the place where it stood before, if any.
+pub fn Rims.rearrange(edit self, origins: [Int?]) {
+  @fingers.clear()
+  @voices = origins.map(origin => if origin is some(place) { @voices[place] } else { Voice {} })
+}
+
 pub fn Rims.advance(edit self, seconds: F64) {
   var fastest = 0.0
   for edit finger in @fingers {

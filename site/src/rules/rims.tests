@@ -87,6 +87,18 @@ test "a tone builds and lingers alike at any frame rate" {
   expect rims.voices[0].tone.to_fixed(3) == "0.382"
 }
 
+test "a tone goes where its glass goes, a new glass is silent, and every finger is lifted" {
+  var rims = Rims(3)
+  hold(edit rims, 0)
+  pass(edit rims, 1s)
+  hold(edit rims, 1)
+  pass(edit rims, 1s)
+  before = copy rims
+  rims.rearrange([2, 0, none])
+  expect rims.voices == [Voice {}, before.voices[0], Voice {}]
+  expect rims.fingers.is_empty() and rims.wetness == before.wetness
+}
+
 type Place = Int where 0 <= it < 3
 type Offset = Int where -100 <= it <= 100
 type FrameMs = Int where 0 <= it <= 100

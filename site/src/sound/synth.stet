@@ -9,7 +9,7 @@ pub fn Room.new() -> Room {
   context = AudioContext()
   (input, volume) = (GainNode(context), GainNode(context))
 
-  // This keeps nine glasses at once from clipping.
+  // This keeps twelve glasses at once from clipping.
   limiter = DynamicsCompressorNode(context, threshold: -12, knee: 10, ratio: 16)
   echo = ConvolverNode(context, buffer: dying_noise(context))
   input.connect(limiter)
@@ -38,36 +38,53 @@ pub fn Room.set_volume(self, volume: F64) {
   @volume.gain.set_target_at_time(volume, @context.current_time, 0.02)
 }
 
-// A struck glass rings in several modes that aren't harmonics, and the higher ones die first.
-pub fn Room.clink(self, hertz: F64) {
-  _ = @ping(hertz, 0.14, 1.6)
-  _ = @ping(hertz * 2.61, 0.06, 0.5)
-  _ = @ping(hertz * 4.83, 0.03, 0.15)
+// The sound of one glass being struck.
+pub type Chime { output: GainNode }
+
+pub fn Chime.new(room: Room) -> Chime {
+  output = GainNode(room.context)
+  output.connect(room.input)
+  Chime { output }
 }
+
+// A struck glass rings in several modes that aren't harmonics, and the higher ones die first.
+pub fn Chime.strike(self, hertz: F64) {
+  _ = ping(@output, hertz, 0.14, 1.6)
+  _ = ping(@output, hertz * 2.61, 0.06, 0.5)
+  _ = ping(@output, hertz * 4.83, 0.03, 0.15)
+}
+
+// It can't be heard again after this.
+pub fn Chime.hush(self) { cut_short(@output) }
 
 // A drop's sound is that of its bubble, which rises in pitch. So does the air in a filling glass.
 pub fn Room.drip(self, fullness: F64) {
   hertz = (1.0 + fullness) * F64(420 + Random.below(600))
-  bubble = @ping(hertz, 0.05, 0.09)
+  bubble = ping(@input, hertz, 0.05, 0.09)
   bubble.frequency.set_value_at_time(hertz, @context.current_time)
   bubble.frequency.exponential_ramp_to_value_at_time(hertz * 1.9, @context.current_time + 0.09)
 }
 
-fn Room.ping(self, hertz: F64, loudness: F64, seconds: F64) -> OscillatorNode {
-  now = @context.current_time
-  sine = OscillatorNode(@context, frequency: hertz)
-  envelope = GainNode(@context, gain: 0)
+fn ping(output: GainNode, hertz: F64, loudness: F64, seconds: F64) -> OscillatorNode {
+  now = output.context.current_time
+  sine = OscillatorNode(output.context, frequency: hertz)
+  envelope = GainNode(output.context, gain: 0)
   envelope.gain.set_value_at_time(0, now)
   envelope.gain.linear_ramp_to_value_at_time(loudness, now + 0.004)
   envelope.gain.exponential_ramp_to_value_at_time(0.0001, now + seconds)
-  sine.connect(envelope).connect(@input)
+  sine.connect(envelope).connect(output)
   sine.start(now)
   sine.stop(now + seconds)
   sine
 }
 
 // The sound of one glass being rubbed. `pitch` drives all of its oscillators.
-pub type Singer { pitch: ConstantSourceNode, tone: GainNode, squeak: GainNode }
+pub type Singer {
+  pitch: ConstantSourceNode,
+  tone: GainNode,
+  squeak: GainNode,
+  panner: StereoPannerNode,
+}
 
 // `pan` goes from -1 at the left to 1 at the right.
 pub fn Singer.new(room: Room, hertz: F64, pan: F64) -> Singer {
@@ -76,12 +93,12 @@ pub fn Singer.new(room: Room, hertz: F64, pan: F64) -> Singer {
     pitch: ConstantSourceNode(context, offset: hertz),
     tone: GainNode(context, gain: 0),
     squeak: GainNode(context, gain: 0),
+    panner: StereoPannerNode(context, pan: pan),
   }
 
-  panner = StereoPannerNode(context, pan: pan)
-  panner.connect(room.input)
-  singer.tone.connect(panner)
-  singer.squeak.connect(panner)
+  singer.panner.connect(room.input)
+  singer.tone.connect(singer.panner)
+  singer.squeak.connect(singer.panner)
   singer.pitch.start()
   singer.add_tone()
   singer.add_squeak()
@@ -131,10 +148,23 @@ fn waver(
   oscillator.start()
 }
 
-pub fn Singer.sing(self, hertz: F64, tone: F64, squeak: F64) {
+pub fn Singer.sing(self, pan: F64, hertz: F64, tone: F64, squeak: F64) {
+  @panner.pan.set_target_at_time(pan, @pitch.context.current_time, 0.03)
   @pitch.offset.set_target_at_time(hertz, @pitch.context.current_time, 0.015)
   sustain(@tone, 0.24 * tone)
   sustain(@squeak, 0.11 * squeak)
+}
+
+pub fn Singer.hush(self) {
+  cut_short(@tone)
+  cut_short(@squeak)
+}
+
+// This is just slow enough not to click.
+fn cut_short(node: GainNode) {
+  now = node.context.current_time
+  node.gain.cancel_scheduled_values(now)
+  node.gain.set_target_at_time(0, now, 0.015)
 }
 
 // The fade is canceled by the next frame. If none comes, as in a hidden tab, the glass falls

@@ -1,24 +1,27 @@
 // Plays the page's sounds through Web Audio. In a browser without it, the page is silent.
 import browser
-import ../rules/cupboard
+import ../rules/cupboard { Piece }
 import ./speaker { Speaker }
-import ./synth { Room, Singer }
+import ./synth { Chime, Room, Singer }
 
 var room: Room? = none
-var singers = Map<Int, Singer>()
+var singers = Map<Piece, Singer>()
+var chimes = Map<Piece, Chime>()
 
 pub data WebSpeaker {}
 
 pub WebSpeaker is Speaker {
   fn wake(self) { start() }
 
-  fn sing(self, place: Int, hertz: F64, tone: F64, squeak: F64) {
-    if singer_at(place, hertz) is some(singer) { singer.sing(hertz, tone, squeak) }
+  fn sing(self, piece: Piece, pan: F64, hertz: F64, tone: F64, squeak: F64) {
+    if singer_for(piece, pan, hertz) is some(singer) { singer.sing(pan, hertz, tone, squeak) }
   }
 
-  fn clink(self, hertz: F64) {
-    if web_speaker.room is some(it) { it.clink(hertz) }
+  fn clink(self, piece: Piece, hertz: F64) {
+    if chime_for(piece) is some(chime) { chime.strike(hertz) }
   }
+
+  fn hush(self, piece: Piece) { silence(piece) }
 
   fn drip(self, fullness: F64) {
     if web_speaker.room is some(it) { it.drip(fullness) }
@@ -40,10 +43,17 @@ action start() {
   await context.resume() catch e { Log.line("The sound couldn't be started: {e}") }
 }
 
-fn singer_at(place: Int, hertz: F64) -> Singer? {
-  if not @singers.has(place) {
-    @singers[place] = Singer(try @room, hertz, F64(place) / F64(cupboard.places - 1) - 0.5)
-  }
+fn singer_for(piece: Piece, pan: F64, hertz: F64) -> Singer? {
+  if not @singers.has(piece) { @singers[piece] = Singer(try @room, hertz, pan) }
+  @singers[piece]
+}
 
-  @singers[place]
+fn chime_for(piece: Piece) -> Chime? {
+  if not @chimes.has(piece) { @chimes[piece] = Chime(try @room) }
+  @chimes[piece]
+}
+
+fn silence(piece: Piece) {
+  if @singers.get(piece) is some(singer) { singer.hush() }
+  if @chimes.swap_remove(piece) is some(chime) { chime.hush() }
 }

@@ -8,13 +8,15 @@ pub live pieces = @top.pieces
 pub live water = @top.water
 pub live glasses = cupboard.glasses_of(@pieces)
 
+// This stays the same however the glasses are arranged.
+pub live shelved = cupboard.shelved(@pieces)
+
 pub fn pour(place: Int, drops: Int) -> Int { @top.pour(place, drops) }
 
 // This never picks the glasses that are out already. Their water goes back through the jug.
 pub fn change_glasses() {
-  present = cupboard.shelved(@pieces)
   others = List
     .filled_by(cupboard.settings, number => Setting(number))
-    .filter(setting => cupboard.lay(setting) != present)
+    .filter(setting => cupboard.lay(setting) != @shelved)
   @top = Tabletop.after_dinner(others[Random.below(others.size)])
 }

@@ -1,5 +1,5 @@
 // The player's fingers, and the glasses ringing under them.
-import ../rules/cupboard
+import ../rules/cupboard { Piece }
 import ../rules/pitch
 import ../rules/rims { Finger, Owner, Rims }
 import ../rules/stroke { Stroke }
@@ -31,9 +31,23 @@ pub fn lift(owner: Owner) {
 
 pub fn lift_keys() { @rims.lift_keys() }
 
-pub fn clink(place: Int) { Speaker.clink(hertz_at(place)) }
+// `before` has the glasses as they stood until the table was changed.
+pub fn follow_glasses(before: [Piece]) {
+  @rims.rearrange(dinner.pieces.map(piece => before.find(piece)))
+  for piece in before {
+    if not dinner.pieces.has(piece) { Speaker.hush(piece) }
+  }
+}
+
+pub fn clink(place: Int) { Speaker.clink(dinner.pieces[place], hertz_at(place)) }
 
 fn hertz_at(place: Int) -> F64 { pitch.hertz(dinner.water.pitch_at(place)) }
+
+// The glasses are spread evenly from half left to half right, and a lone one is in the middle.
+fn pan_at(place: Int) -> F64 {
+  gaps = dinner.pieces.size - 1
+  if gaps == 0 { 0.0 } else { F64(place) / F64(gaps) - 0.5 }
+}
 
 pub fn dip() { @rims.dip() }
 
@@ -54,7 +68,7 @@ fn advance(seconds: F64) {
   @rims.advance(seconds)
   for place, voice in @rims.voices {
     if not voice.is_silent() {
-      Speaker.sing(place, hertz_at(place), voice.tone, voice.squeak)
+      Speaker.sing(dinner.pieces[place], pan_at(place), hertz_at(place), voice.tone, voice.squeak)
     }
   }
 

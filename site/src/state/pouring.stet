@@ -57,6 +57,15 @@ pub action pour_to_lines() {
   put_down()
 }
 
+// The jug goes straight back to its place, since the glass that it was over may be about to go.
+pub fn stop() {
+  start.stop()
+  pour_to_lines.stop()
+  put_down.stop()
+  @is_flowing = false
+  @pour = none
+}
+
 action put_down() {
   skip if running
 

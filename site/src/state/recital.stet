@@ -2,6 +2,7 @@
 import ../rules/progress { Progress }
 import ./playing
 import ./song
+import ./dinner
 
 pub var progress = Progress {}
 
@@ -24,8 +25,11 @@ pub fn hear(pitches: [Int], seconds: F64) {
 
 pub fn start_over() { @progress = Progress {} }
 
+pub fn stop_toast() { raise_a_toast.stop() }
+
+// She keeps her place if the glasses only change places.
 task follow_the_tune {
-  restart on song.tune, song.plan
+  restart on song.tune, dinner.shelved
 
   start_over()
 }
