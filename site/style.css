@@ -5,6 +5,7 @@
 @import "./styles/playing.css";
 @import "./styles/pouring.css";
 @import "./styles/score.css";
+@import "./styles/cupboard.css";
 @import "./styles/small_screens.css";
 
 @palette { color: #e9b45f; gray: warm }

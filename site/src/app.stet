@@ -9,6 +9,7 @@ import ./views/advice { Advice }
 import ./views/finger_bowl { FingerBowl }
 import ./views/place { Table }
 import ./views/score { Score }
+import ./views/shelves { Shelves }
 
 with Speaker = WebSpeaker {}
 
@@ -25,6 +26,7 @@ view Page() {
   >
     <header>
       <h1>"A Table of Glasses"</h1>
+      <CupboardButton/>
       <button class="ghost" aria-label="Other glasses" on.click={arranging.change_glasses()}>
         <Icon name={icons.shuffle}/><span class="wide-only">"Other glasses"</span>
       </button>
@@ -47,6 +49,15 @@ view Page() {
     </footer>
     <tooltips.Tooltips/>
   </main>
+}
+
+view CupboardButton() {
+  var is_open = false
+
+  <button class="ghost" aria-label="Cupboard" on.click={@is_open = true}>
+    <Icon name={icons.wine}/><span class="wide-only">"Cupboard"</span>
+  </button>
+  if @is_open { <Shelves on.close={@is_open = false}/> }
 }
 
 view SoundButton() {

@@ -56,7 +56,7 @@ test "with real sound, whatever is pressed, the drops that are shown add up" {
   tab.click("Pour for me")
   for _ in 0..4 {
     tab.run_random_steps(15)
-    poured = List.filled_by(9, place => drops_in(tab, place + 1)).sum()
+    poured = List.filled_by(tab.count(css(".instrument")), place => drops_in(tab, place + 1)).sum()
     expect tally(tab) == "{750 - poured} in the jug {poured} in the glasses 750 drops in all"
   }
 }

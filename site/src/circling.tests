@@ -124,7 +124,7 @@ test "a key that's let go while the list of tunes is open doesn't stick" {
 test "however a control that opens something is worked, a key that's then let go doesn't stick" {
   set_time_limit(120s)
   tab = open_in_chromium()
-  control = each("Tune", "Write a tune")
+  control = each("Tune", "Write a tune", "Cupboard")
   for way in ["click", "tap", "space", "enter", "alt+down", "f4"] {
     tab.key_down("4")
     expect tab.count(css(".finger")) == 1

@@ -60,3 +60,36 @@ pub fn pour_to_lines(tab: BrowserTab) {
   tab.click("Pour for me")
   wait(20s)
 }
+
+pub fn write(tab: BrowserTab, notes: Str) {
+  tab.click("Write a tune")
+  tab.type("Notes", notes)
+  tab.click("Draw the lines")
+}
+
+pub fn on_shelf(piece: Piece) -> Text { css("#shelved-{piece.name}") }
+
+// Brings out or puts away each of these.
+pub fn toggle(tab: BrowserTab, pieces: [Piece]) {
+  tab.click("Cupboard")
+  for piece in pieces { tab.click(on_shelf(piece)) }
+  tab.click("Close")
+}
+
+// Each glass's name and drops, from the left.
+pub fn laid(tab: BrowserTab) -> List<Text> {
+  List.filled_by(tab.count(css(".instrument")), place => {
+    "{tab.name_of(on_glass(place + 1, ""))} {drops_in(tab, place + 1)}"
+  })
+}
+
+pub fn in_jug(tab: BrowserTab) -> Int {
+  tab.texts(css(".tally strong"))[0].to_int() else panic("that isn't a number")
+}
+
+// On the first table, this plays the C, C, G and G that "Twinkle" begins with.
+pub fn play_four_notes(tab: BrowserTab) {
+  tab.set_frame_rate(20)
+  pour_to_lines(tab)
+  for key in ["2", "5"] { hold_key(tab, key, 1500ms) }
+}

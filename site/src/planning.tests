@@ -81,10 +81,10 @@ test "other glasses share the same water and get new lines, and stop a pour that
     tab.click("Pour for me")
     wait(1s)
     tab.click("Other glasses")
-    laid = tally(tab)
+    at_first = tally(tab)
     expect tab.count(css(".tipped-jug")) == 0
     wait(2s)
-    expect tally(tab) == laid
+    expect tally(tab) == at_first
     pour_to_lines(tab)
     expect List.filled_by(9, place => tab.name_of(on_glass(place + 1, ""))) != before
     expect tab.texts(css(".fill-line.tuned")).sorted() == ["A5", "C5", "D5", "E5", "F5", "G5"]

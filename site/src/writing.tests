@@ -1,17 +1,11 @@
 import random
-import test_tabs { BrowserTab, css, open_tab, role }
-import ./helpers { QuietSpeaker, pour_to_lines }
+import test_tabs { css, open_tab, role }
+import ./helpers { QuietSpeaker, pour_to_lines, write }
 import ./rules/pitch
 import ./sound/speaker { Speaker }
 import ./state/song { Manuscript }
 
 with test_tabs, Speaker = QuietSpeaker {}
-
-fn write(tab: BrowserTab, notes: Str) {
-  tab.click("Write a tune")
-  tab.type("Notes", notes)
-  tab.click("Draw the lines")
-}
 
 test "a tune of the player's own is planned, and is still there after a reload" {
   tab = open_tab("/")

@@ -21,6 +21,10 @@
     display: none;
   }
 
+  .shelves {
+    grid-template-columns: repeat(3, minmax(0, 1fr));
+  }
+
   .score {
     width: calc(100% - 1rem);
     padding-inline: 0.6rem;

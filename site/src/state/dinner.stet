@@ -1,5 +1,5 @@
 // What's on the table: the glasses, and the water in them.
-import ../rules/cupboard { Setting }
+import ../rules/cupboard { Piece, Setting }
 import ../rules/tabletop { Tabletop }
 
 var top = Tabletop.after_dinner(0)
@@ -12,6 +12,8 @@ pub live glasses = cupboard.glasses_of(@pieces)
 pub live shelved = cupboard.shelved(@pieces)
 
 pub fn pour(place: Int, drops: Int) -> Int { @top.pour(place, drops) }
+
+pub fn lay(pieces: [Piece]) { @top.lay(pieces) }
 
 // This never picks the glasses that are out already. Their water goes back through the jug.
 pub fn change_glasses() {

@@ -1,11 +1,11 @@
 // The row of glasses, each with a card that says how it's tuned, and then the jug.
 import icons { Icon }
 import ../rules/cupboard { Piece }
-import ../rules/glass { Glass }
 import ../rules/pitch
 import ../state/dinner
 import ../state/recital
 import ../state/song
+import ./shelves { range_of }
 import ./glassware
 import ./instrument { Instrument }
 import ./jug { JugPlace, PourButton }
@@ -13,7 +13,7 @@ import ./jug { JugPlace, PourButton }
 pub view Table() {
   <section class="table" class.toasting={recital.is_finished} aria-label="The table">
     <glassware.Gradients/>
-    for place, piece in dinner.pieces key place { <Place place={place} piece={piece}/> }
+    for place, piece in dinner.pieces key piece { <Place place={place} piece={piece}/> }
     <JugPlace/>
   </section>
 }
@@ -48,10 +48,6 @@ view Place(place: Int, piece: Piece) {
       </div>
     </div>
   </div>
-}
-
-fn range_of(glass: Glass) -> Text {
-  "from {pitch.name(glass.highest / 100)} down to {pitch.name(glass.lowest().ceil_div(100))}"
 }
 
 // The note that a glass sounds now, and how many cents sharp or flat it is.

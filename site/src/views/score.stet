@@ -1,10 +1,10 @@
 // The sheet that has the tune on it, and the controls for choosing one.
 import icons { Icon }
-import ../rules/cupboard { places }
 import ../rules/pitch { Note }
 import ../rules/plan { Trouble }
 import ../rules/tune { max_shift }
 import ../rules/water { total_drops }
+import ../state/dinner
 import ../state/listening
 import ../state/pouring
 import ../state/recital
@@ -103,7 +103,10 @@ view Warning(trouble: Trouble) {
   <div class="trouble">
     <p role="alert">
       {explain(trouble)}
-      if song.better_shift is none { " No other key suits these glasses either." }
+      if song.better_shift is none {
+        glasses = if dinner.pieces.size == 1 { "this glass" } else { "these glasses" }
+        " No other key suits {glasses} either."
+      }
     </p>
     if song.better_shift is some(shift) {
       <button class="small" on.click={song.transpose_to(shift)}>
@@ -129,8 +132,10 @@ fn explain(trouble: Trouble) -> Text {
 
 fn reasons_for_skipping(trouble: Trouble) -> List<Text> {
   count = song.tune.notes().size
-  if count > places {
-    return ["This tune has {count} different notes, and there are only {places} glasses."]
+  out = dinner.pieces.size
+  if count > out {
+    glasses = if out == 1 { "is only 1 glass" } else { "are only {out} glasses" }
+    return ["This tune has {count} different notes, and there {glasses}."]
   }
 
   var reasons = List<Text>()
