@@ -1,9 +1,11 @@
 // A table of wineglasses, to tune with water and play with a wet finger.
 import icons { Icon }
 import widgets/tooltips
+import ./rules/keys
 import ./sound/speaker { Speaker }
 import ./sound/web_speaker { WebSpeaker }
 import ./state/arranging
+import ./state/dinner
 import ./state/playing
 import ./views/advice { Advice }
 import ./views/finger_bowl { FingerBowl }
@@ -37,15 +39,7 @@ view Page() {
     <footer>
       <FingerBowl/>
       <Advice/>
-      <p class="keys">
-        "Or hold "
-        <kbd>"1"</kbd>
-        " to "
-        <kbd>"9"</kbd>
-        " to circle, and press "
-        <kbd>"0"</kbd>
-        " to dip."
-      </p>
+      <KeysHint/>
     </footer>
     <tooltips.Tooltips/>
   </main>
@@ -74,14 +68,34 @@ view SoundButton() {
   </button>
 }
 
+view KeysHint() {
+  live count = dinner.pieces.size
+
+  <p class="keys">
+    "Or hold "
+    <kbd>"1"</kbd>
+    if @count > 1 {
+      " to "
+      <kbd>"{min(@count, keys.digits)}"</kbd>
+    }
+    for place in keys.digits..@count {
+      " "
+      <kbd>{keys.name_at(place)}</kbd>
+    }
+    " to circle, and press "
+    <kbd>"0"</kbd>
+    " to dip."
+  </p>
+}
+
 fn press_key(event: KeyEvent) {
   Speaker.wake()
   if event.ctrl or event.alt or event.meta { return }
-  number = number_on_key(event) else return
+  number = number_on_key(event) else number_for_letter(event, dinner.pieces.size) else return
 
   // Otherwise the list of tunes would search for a title that begins with it.
   event.prevent_default()
-  if event.repeat { return }
+  if event.repeat or number > dinner.pieces.size { return }
   if number == 0 { playing.dip() } else { playing.circle(:keyboard(event.code), number - 1) }
 }
 
@@ -90,4 +104,12 @@ fn press_key(event: KeyEvent) {
 fn number_on_key(event: KeyEvent) -> Int? {
   if event.code == "Numpad{event.key}" { return event.key.to_int() }
   event.code.strip_prefix("Digit")?.to_int()
+}
+
+// A letter goes by what it types, since that's what its card shows, unless the keyboard has another
+// alphabet. It's left to the browser if its place has no glass.
+fn number_for_letter(event: KeyEvent, glasses: Int) -> Int? {
+  is_ascii = event.key.bytes.all(byte => byte < 128)
+  place = try keys.place_of(if is_ascii { event.key } else { try event.code.strip_prefix("Key") })
+  if keys.digits <= place < glasses { place + 1 } else { none }
 }

@@ -120,3 +120,29 @@ test "the glass at the end can be put away as it's poured into, or in the middle
   wait(3s)
   expect in_jug(tab) == 399 and Speaker.clink.calls.size == clinks
 }
+
+test "Q, W and E play the places after 9, whose cards show them, but not as she writes a tune" {
+  tab = open_tab("/")
+  toggle(tab, [:sky_bell, :aqua_tulip, :lime_claret])
+  expect tab.texts(css(".keys")) == ["Or hold 1 to 9 Q W E to circle, and press 0 to dip."]
+  for (number, key) in [(10, "q"), (11, "w"), (12, "e")] {
+    expect tab.texts(on_glass(number, "kbd")) == [key.upper_ascii()]
+    tab.key_down(key)
+    expect tab.count(css(".finger")) == 1 and tab.count(on_glass(number, ".finger")) == 1
+    tab.key_up(key)
+  }
+
+  tab.click("Write a tune")
+  tab.key_down("e")
+  expect tab.count(css(".finger")) == 0 and tab.value("Notes") == "e"
+}
+
+test "keys go by place, and one whose place is empty plays nothing" {
+  tab = open_tab("/")
+  toggle(tab, [:ruby_balloon])
+  expect tab.texts(css(".keys")) == ["Or hold 1 to 8 to circle, and press 0 to dip."]
+  for key in ["9", "q", "1"] { tab.key_down(key) }
+  wait(100ms)
+  expect tab.count(css(".finger")) == 1
+  expect Speaker.sing.calls.map(call => call.args.piece)[..2] == [:amber_goblet, :amber_goblet]
+}

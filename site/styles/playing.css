@@ -119,6 +119,9 @@
   line-height: 1.8;
   color: var(--faded);
   text-align: right;
+
+  /* With the letters, it needs more room to stay on two lines. */
+  &:has(kbd:nth-of-type(4)) { width: 13rem; }
 }
 
 /* An arrow round the rim that's to be played next. */

@@ -75,6 +75,20 @@
   text-align: center;
 }
 
+/* The key for a glass whose number has none. */
+.place-card kbd {
+  position: absolute;
+  top: -1.9rem;
+  width: 1.15rem;
+  min-width: 0;
+  padding: 0;
+  border: 0;
+  background: var(--cream);
+  color: var(--ink);
+  font: 700 0.72rem/1.1rem var(--font-sans);
+  text-align: center;
+}
+
 .tally {
   display: grid;
   margin: 1.2rem 0 0;

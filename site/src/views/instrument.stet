@@ -1,6 +1,7 @@
 // A glass that can be played, with the finger on it and the light that it gives off as it sings.
 import math { tau }
 import ../rules/cupboard { Piece }
+import ../rules/keys
 import ../rules/pitch
 import ../rules/plan { Part }
 import ../rules/rims { Finger }
@@ -41,7 +42,7 @@ pub view Instrument(place: Int, piece: Piece) {
     class="instrument"
     viewBox="-65 -260 130 284"
     role="img"
-    aria-label="Circle the rim, or hold the {place + 1} key"
+    aria-label="Circle the rim, or hold the {keys.name_at(place)} key"
     on.pointerdown={touch(event)}
     on.pointermove={slide(event)}
     on.pointerup={playing.lift(:pointer(event.id))}

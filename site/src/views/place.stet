@@ -1,6 +1,7 @@
 // The row of glasses, each with a card that says how it's tuned, and then the jug.
 import icons { Icon }
 import ../rules/cupboard { Piece }
+import ../rules/keys
 import ../rules/pitch
 import ../state/dinner
 import ../state/recital
@@ -37,6 +38,7 @@ view Place(place: Int, piece: Piece) {
       data-tip="{piece.label}, {range_of(piece.glass())}"
     >
       <span class="seal">"{place + 1}"</span>
+      if place >= keys.digits { <kbd>{keys.name_at(place)}</kbd> }
       <Sounding cents={dinner.water.pitch_at(place)}/>
       <Task place={place} drops={@drops}/>
       <div class="pour-row">
