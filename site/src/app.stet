@@ -29,6 +29,10 @@ view Page() {
     <header>
       <h1>"A Table of Glasses"</h1>
       <CupboardButton/>
+      <button class="ghost" aria-label="Line them up" on.click={arranging.line_up()}>
+        <Icon name={icons.chart_no_axes_column_increasing}/>
+        <span class="wide-only">"Line them up"</span>
+      </button>
       <button class="ghost" aria-label="Other glasses" on.click={arranging.change_glasses()}>
         <Icon name={icons.shuffle}/><span class="wide-only">"Other glasses"</span>
       </button>

@@ -89,6 +89,25 @@
   text-align: center;
 }
 
+.move {
+  position: absolute;
+  top: -0.75rem;
+  display: grid;
+  place-items: center;
+  width: min(1.5rem, 30cqw);
+  min-width: 0;
+  height: 1.5rem;
+  min-height: 0;
+  border-radius: 0.35rem;
+  background: #2c180f;
+  color: var(--faded);
+
+  &.to-left { left: 3cqw; }
+  &.to-right { right: 3cqw; }
+  &[aria-disabled="false"]:hover { background: #5b321b; color: var(--cream); }
+  &[aria-disabled="true"] { opacity: 0.3; }
+}
+
 .tally {
   display: grid;
   margin: 1.2rem 0 0;

@@ -39,6 +39,13 @@ pub fn Plan.part_for(self, note: Note) -> Part? {
   @parts.first_where(part => part.note == note)
 }
 
+// The same plan, once the glass that was at each place has gone to `places[place]`.
+pub fn Plan.moved(self, places: [Int]) -> Plan {
+  proved require every part in @parts { 0 <= part.place < places.size }
+
+  Plan { ..self, parts: @parts.map(part => Part { ..part, place: places[part.place] }) }
+}
+
 pub fn Plan.for_tune(glasses: [Glass], tune: Tune) -> Plan {
   claim terminates
   claim never panics except ["deep recursion"]

@@ -1,4 +1,5 @@
 // Every change to the table is made here, along with what it interrupts.
+import ../rules/arrangement { Side, lined_up, moved }
 import ../rules/cupboard { Piece }
 import ../rules/tabletop { toggled }
 import ./dinner
@@ -6,6 +7,7 @@ import ./listening
 import ./playing
 import ./pouring
 import ./recital
+import ./song
 
 pub fn can_toggle(piece: Piece) -> Bool { toggled(dinner.pieces, piece) is not none }
 
@@ -13,6 +15,14 @@ pub fn can_toggle(piece: Piece) -> Bool { toggled(dinner.pieces, piece) is not n
 pub fn toggle(piece: Piece) {
   if toggled(dinner.pieces, piece) is some(pieces) { lay(pieces) }
 }
+
+pub fn can_move(place: Int, side: Side) -> Bool { moved(dinner.pieces, place, side) is not none }
+
+pub fn move(place: Int, side: Side) {
+  if moved(dinner.pieces, place, side) is some(pieces) { lay(pieces) }
+}
+
+pub fn line_up() { lay(lined_up(dinner.pieces, song.plan)) }
 
 pub fn change_glasses() { interrupt(() => dinner.change_glasses()) }
 

@@ -2,8 +2,9 @@
 import json { Json }
 import storage
 import unicode
+import ../rules/arrangement { plan_for }
 import ../rules/pitch
-import ../rules/plan { Part, Plan, nearest_shift }
+import ../rules/plan { Part, nearest_shift }
 import ../rules/songbook { songs }
 import ../rules/tune { Shift, Written, max_shift, parse }
 import ./dinner
@@ -27,7 +28,7 @@ pub live choice = if @wanted < @book.size { @wanted } else { 0 }
 live written = @book[@choice]
 
 pub live tune = @written.transposed(@shift)
-pub live plan = Plan.for_tune(dinner.glasses, @tune)
+pub live plan = plan_for(dinner.pieces, @tune)
 pub live trouble = @plan.trouble(dinner.glasses)
 pub live better_shift = nearest_shift(dinner.glasses, @written, @shift)
 

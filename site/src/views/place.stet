@@ -1,8 +1,10 @@
 // The row of glasses, each with a card that says how it's tuned, and then the jug.
 import icons { Icon }
+import ../rules/arrangement { Side }
 import ../rules/cupboard { Piece }
 import ../rules/keys
 import ../rules/pitch
+import ../state/arranging
 import ../state/dinner
 import ../state/recital
 import ../state/song
@@ -39,6 +41,7 @@ view Place(place: Int, piece: Piece) {
     >
       <span class="seal">"{place + 1}"</span>
       if place >= keys.digits { <kbd>{keys.name_at(place)}</kbd> }
+      for side in Side.all { <MoveButton place={place} piece={piece} side={side}/> }
       <Sounding cents={dinner.water.pitch_at(place)}/>
       <Task place={place} drops={@drops}/>
       <div class="pour-row">
@@ -50,6 +53,18 @@ view Place(place: Int, piece: Piece) {
       </div>
     </div>
   </div>
+}
+
+// At the end of the row it does nothing, but keeps the focus.
+view MoveButton(place: Int, piece: Piece, side: Side) {
+  <button
+    class="plain move to-{side.name}"
+    aria-label="Move the {piece.label} {side.name}"
+    aria-disabled={not arranging.can_move(place, side)}
+    on.click={arranging.move(place, side)}
+  >
+    <Icon name={if side == :left { icons.chevron_left } else { icons.chevron_right }}/>
+  </button>
 }
 
 // The note that a glass sounds now, and how many cents sharp or flat it is.
