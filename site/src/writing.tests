@@ -48,10 +48,15 @@ test "a misprint is named, typing plays nothing, and closing keeps the draft" {
 test "the page says why a tune doesn't fit" {
   (notes, reason) = each(
     ("F4 G4 G4", "Every glass that reaches F4 is needed for another note."),
-    ("C2 D2 C7", "No glass here can reach C2, D2 or C7. No other key suits these glasses either."),
+    (
+      "C2 D2 C7",
+      "No glass here can reach C2, D2 or C7. No other key suits these glasses either. "
+        + "The cupboard can’t help.",
+    ),
     (
       "C D E C2 D2 E2 F2 G2 A2 B2",
-      "This tune has 10 different notes, and there are only 9 glasses. No other key suits these glasses either.",
+      "This tune has 10 different notes, and there are only 9 glasses. No other key suits these glasses either. "
+        + "The cupboard can’t help.",
     ),
     (
       "C C# D D# E F F# G G# A",

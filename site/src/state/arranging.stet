@@ -1,6 +1,7 @@
 // Every change to the table is made here, along with what it interrupts.
 import ../rules/arrangement { Side, lined_up, moved }
 import ../rules/cupboard { Piece }
+import ../rules/offer { Offer }
 import ../rules/tabletop { toggled }
 import ./dinner
 import ./listening
@@ -23,6 +24,11 @@ pub fn move(place: Int, side: Side) {
 }
 
 pub fn line_up() { lay(lined_up(dinner.pieces, song.plan)) }
+
+pub fn accept(take offer: Offer) {
+  lay(offer.pieces)
+  song.transpose_to(offer.shift)
+}
 
 pub fn change_glasses() { interrupt(() => dinner.change_glasses()) }
 

@@ -3,6 +3,7 @@ import json { Json }
 import storage
 import unicode
 import ../rules/arrangement { plan_for }
+import ../rules/offer { offer_for }
 import ../rules/pitch
 import ../rules/plan { Part, nearest_shift }
 import ../rules/songbook { songs }
@@ -31,6 +32,7 @@ pub live tune = @written.transposed(@shift)
 pub live plan = plan_for(dinner.pieces, @tune)
 pub live trouble = @plan.trouble(dinner.glasses)
 pub live better_shift = nearest_shift(dinner.glasses, @written, @shift)
+pub live offer = offer_for(@written, @shift)
 
 fn songs_with(own: Manuscript) -> List<Written> {
   title = unicode.trim(own.title)

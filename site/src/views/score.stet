@@ -2,8 +2,10 @@
 import icons { Icon }
 import ../rules/pitch { Note }
 import ../rules/plan { Trouble }
+import ../rules/tabletop { max_glasses }
 import ../rules/tune { max_shift }
 import ../rules/water { total_drops }
+import ../state/arranging
 import ../state/dinner
 import ../state/listening
 import ../state/pouring
@@ -107,13 +109,25 @@ view Warning(trouble: Trouble) {
         glasses = if dinner.pieces.size == 1 { "this glass" } else { "these glasses" }
         " No other key suits {glasses} either."
       }
+      if song.offer is none { " {excuse_the_cupboard()}" }
     </p>
     if song.better_shift is some(shift) {
       <button class="small" on.click={song.transpose_to(shift)}>
         "Move it {describe_shift(shift - song.shift)}"
       </button>
     }
+    if song.offer is some(offer) {
+      <button class="small" on.click={arranging.accept(offer)}>
+        "Lay the table for this tune"
+        if offer.shift != song.shift { ", {describe_shift(offer.shift - song.shift)}" }
+      </button>
+    }
   </div>
+}
+
+fn excuse_the_cupboard() -> Text {
+  if song.tune.notes().size <= max_glasses { return "The cupboard can’t help." }
+  "The cupboard can’t help, since the table holds only twelve glasses."
 }
 
 fn describe_shift(semitones: Int) -> Text {

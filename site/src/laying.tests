@@ -1,0 +1,73 @@
+import test_tabs { css, open_tab, wait }
+import ./helpers { QuietSpeaker, hold_key, in_jug, laid, pour_to_lines, write }
+import ./rules/cupboard { Piece }
+import ./rules/pitch
+import ./sound/speaker { Speaker }
+
+with test_tabs, Speaker = QuietSpeaker {}
+
+test "twelve notes get twelve glasses, and Q, W and E play the last three" {
+  tab = open_tab("/")
+  write(tab, "C C# D D# E F F# G G# A A# B")
+  tab.click("Lay the table for this tune")
+  expect tab.is_visible("Key as written") and tab.count(css(".trouble")) == 0
+  pour_to_lines(tab)
+  expect tab.count(css(".fill-line.tuned")) == 12 and in_jug(tab) == 203
+  for (key, piece, note) in [
+    ("q", Piece.aqua_tulip, 81),
+    ("w", :sky_bell, 82),
+    ("e", :cobalt_flute, 83),
+  ] {
+    hold_key(tab, key, 100ms)
+    last = Speaker.sing.calls[Speaker.sing.calls.size - 1].args
+    expect last.piece == piece
+    expect pitch.hertz(note * 100 - 6) <= last.hertz <= pitch.hertz(note * 100 + 6)
+  }
+}
+
+test "a tune that's a drop short can be moved or have its table laid, and the next is warned of" {
+  tab = open_tab("/")
+  write(tab, "F4 A4 B4 D G")
+  expect tab.texts(css(".trouble p")) == ["This key takes 751 drops, and there are only 750."]
+  expect tab.texts(css(".trouble button"))
+    == ["Move it 1 semitone up", "Lay the table for this tune"]
+  tab.click("Lay the table for this tune")
+  expect tab.is_visible("Key as written") and in_jug(tab) == 595
+  expect tab.texts(css(".fill-line")) == ["F4", "A4", "B4", "D5", "G5"]
+  hold_key(tab, "6", 1s)
+  expect Speaker.sing.calls.is_empty()
+  pour_to_lines(tab)
+  expect laid(tab).join(", ")
+    == "Brandy snifter 243, Ruby balloon 41, Copper balloon 104, Honey tulip 91, Jade claret 30"
+
+  tab.type("Tune", "Twinkle, Twinkle, Little Star")
+  expect tab.texts(css(".trouble p")) == [
+    "This tune has 6 different notes, and there are only 5 glasses. "
+      + "No other key suits these glasses either.",
+  ]
+  expect tab.texts(css(".trouble button")) == ["Lay the table for this tune"]
+}
+
+test "the offer says how far it moves the tune from the key that it's in now" {
+  tab = open_tab("/")
+  write(tab, "D6")
+  for _ in 0..5 { tab.click("A semitone higher") }
+  tab.click("Lay the table for this tune, 3 semitones down")
+  expect tab.is_visible("2 semitones up") and laid(tab) == ["Rose cordial 22"]
+}
+
+test "if no table would do, there's no offer, and the warning says so" {
+  (notes, beginning, end) = each(
+    ("C2 C7", "No glass here can reach C2 or C7.", "The cupboard can’t help."),
+    (
+      "C C# D D# E F F# G G# A A# B C6",
+      "This tune has 13 different notes, and there are only 9 glasses.",
+      "The cupboard can’t help, since the table holds only twelve glasses.",
+    ),
+  )
+  tab = open_tab("/")
+  write(tab, notes)
+  warning = tab.texts(css(".trouble p"))[0]
+  expect warning.starts_with(beginning) and warning.ends_with(end)
+  expect tab.count(css(".trouble button")) == 0
+}
