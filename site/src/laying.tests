@@ -6,6 +6,23 @@ import ./sound/speaker { Speaker }
 
 with test_tabs, Speaker = QuietSpeaker {}
 
+test "Silent Night is laid a semitone down, and the pouring is left to her" {
+  tab = open_tab("/")
+  tab.type("Tune", "Silent Night")
+  tab.click("Lay the table for this tune, 1 semitone down")
+  wait(2s)
+  expect tab.count(css(".trouble")) == 0 and tab.is_visible("1 semitone down")
+  expect tab.texts(css(".fill-line")).join(" ") == "B4 C♯5 E♭5 E5 F♯5 G♯5 B♭5 B5 C♯6 E♭6 E6"
+  expect laid(tab).join(", ")
+    == "Copper balloon 0, Amber goblet 52, Honey tulip 50, Topaz snifter 0, Forest goblet 0, "
+      + "Teal coupe 35, Sky bell 0, Cobalt flute 37, Violet martini 30, Plum sherry 0, "
+      + "Rose cordial 22"
+  expect in_jug(tab) == 524
+  pour_to_lines(tab)
+  expect tab.texts(css(".drops")).join(" ") == "104 36 44 32 44 39 39 31 27 26 20"
+  expect tab.count(css(".task.tuned")) == 11 and in_jug(tab) == 308
+}
+
 test "twelve notes get twelve glasses, and Q, W and E play the last three" {
   tab = open_tab("/")
   write(tab, "C C# D D# E F F# G G# A A# B")

@@ -11,7 +11,7 @@ test "a tune of the player's own is planned, and is still there after a reload" 
   tab = open_tab("/")
   write(tab, "g4 C E6- C")
   expect tab.texts(css(".bead")) == ["1 G4", "2 C5", "9 E6", "2 C5"]
-  expect tab.value("Tune") == "8"
+  expect tab.value("Tune") == "9"
   pour_to_lines(tab)
   expect tab.texts(css(".fill-line.tuned")) == ["G4", "C5", "E6"]
   tab.reload()
@@ -90,7 +90,7 @@ test "saved text that isn't JSON is ignored" {
   tab.store(:local, "own-tune", "[[[")
   expect tab.count(css(".bead")) == 2
   tab.reload()
-  expect tab.count(css(".bead")) == 14 and tab.count(css("option")) == 8
+  expect tab.count(css(".bead")) == 14 and tab.count(css("option")) == 9
 }
 
 test "the highest and lowest notes that can be written go two octaves further" {

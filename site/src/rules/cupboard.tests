@@ -1,20 +1,24 @@
 import ./pitch
 import ./plan { Plan }
 import ./songbook { songs }
+import ./tune { Written }
 import ./water
 
-test "every song can be played on the first table, in its own key" {
+// Silent Night has eleven different notes, so it needs more glasses.
+const short_songs: List<Written> = songs.filter(song => song.title != "Silent Night")
+
+test "every other song can be played on the first table, in its own key" {
   glasses = glasses_of(lay(0))
-  expect songs
+  expect short_songs
       .filter(song => Plan(glasses, song.notes()).trouble(glasses) is not none)
       .map(song => song.title)
     == []
 }
 
-test "every song can be played on every table, in some key" {
+test "every other song can be played on every table of nine, in some key" {
   set_time_limit(120s)
   for setting in 0..settings {
-    for song in songs {
+    for song in short_songs {
       expect plan.nearest_shift(glasses_of(lay(setting)), song, 0) is not none
     }
   }

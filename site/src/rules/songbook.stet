@@ -44,6 +44,14 @@ pub const songs: List<Written> = [
     "D | F- G | A. B/ A | G- E | C. D/ E | F- D | D. C/ D | E- C | A4--",
     "A- las, my love, – you do me wrong, – to cast me off – dis- cour- teous- ly.",
   ),
+  song(
+    "Silent Night",
+    "G. A/ G E-- | G. A/ G E-- | D6- D6 B-- | C6- C6 G-- | A- A C6. B/ A | G. A/ G E-- | "
+      + "A- A C6. B/ A | G. A/ G E-- | D6- D6 F6. D6/ B | C6-- E6-- | C6. G/ E G. F/ D | C--",
+    "Si- – lent night, ho- – ly night, all is calm, all is bright "
+      + "round yon vir- – gin mo- ther and child. Ho- ly in- fant, so ten- der and mild, "
+      + "sleep in hea- ven- ly peace, – sleep – in hea- ven- ly peace.",
+  ),
 ]
 
 // The songs are read when the page is built, so a misprint stops the build.
