@@ -66,5 +66,7 @@
     .whereabouts { background: hsl(var(--hue) 70% 74%); color: var(--ink); }
   }
 
+  &[aria-disabled="true"] { opacity: 1; }
+  &[aria-disabled="true"] svg { opacity: 0.45; }
   &[aria-disabled="false"]:hover { background-color: #ffffff12; }
 }

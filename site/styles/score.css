@@ -72,6 +72,8 @@
     color: inherit;
   }
 
+  &.two-digits { padding-inline: 0.25rem 0; word-spacing: -0.1rem; }
+
   &.tuned {
     border-style: solid;
     background-color: hsl(var(--hue) 70% 76%);

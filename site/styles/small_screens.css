@@ -1,8 +1,14 @@
-/* On a narrow screen the glasses stand in two rows, and the bowl stays within reach. */
+/* An upright tablet has room for a second row, which more than nine glasses need. */
+@media (50rem < width <= 64rem) and (orientation: portrait) {
+  .table:has(#glass-10) { --columns: 7; }
+  .table:has(#glass-10):not(:has(#glass-12)) { --columns: 6; }
+}
+
+/* On a narrow screen the glasses stand in rows, and the bowl stays within reach. */
 @media (max-width: 50rem) {
   .table {
-    grid-template-columns: repeat(5, minmax(0, 1fr));
-    width: min(100% - 0.5rem, 36rem);
+    --columns: var(--across);
+    width: calc(min(100% - 0.5rem, 36rem) * var(--across) / 5);
     padding-top: 0.5rem;
   }
 
@@ -36,8 +42,45 @@
   }
 }
 
+/* The rows may need scrolling to, so the beads stay at the top. To let them leave the sheet, its
+   parts are laid out as the room's own. */
+@media (max-width: 50rem) and (orientation: portrait) {
+  :root { scroll-padding-block: 6rem 4.5rem; }
+
+  .score {
+    display: contents;
+
+    > :not(dialog) {
+      margin: 0 0.5rem;
+      padding-inline: 0.9rem;
+      background: #f2e5cb;
+    }
+
+    > .tools {
+      padding: 0.6rem 0.6rem 0.3rem;
+      border-radius: 0.4rem 0.4rem 0 0;
+    }
+
+    > .melody {
+      position: sticky;
+      top: 0;
+      z-index: 1;
+    }
+
+    > :nth-last-child(1 of :not(dialog)) {
+      padding-bottom: 0.4rem;
+      border-radius: 0 0 0.4rem 0.4rem;
+    }
+  }
+}
+
 @media (max-width: 34rem) {
-  .room > header { margin-block: 0.2rem; }
+  .room > header {
+    gap: 0;
+    margin-block: 0.2rem;
+
+    > button { padding-inline: 0.5rem; }
+  }
 
   .tools {
     gap: 0.3rem;
@@ -61,7 +104,7 @@
   }
 
   /* The jug would leave the screen if it came from the right. */
-  #glass-5 .tipped-jug { scale: -1 1; }
+  .ends-row .tipped-jug { scale: -1 1; }
 
   .finger-bowl {
     flex-direction: column;
@@ -81,12 +124,17 @@
   .drops svg { display: none; }
 }
 
+@container (max-width: 6.3rem) {
+  .place .tally small { font-size: 0.66rem; }
+}
+
 @container (max-width: 6rem) {
   .place strong { font-size: 1rem; }
   .place small, .tally { font-size: 0.66rem; }
   .tally { margin-top: 0.5rem; }
   .pour-row { padding-inline: 0.1rem; }
   .pour { width: 30cqw; min-width: 0; min-height: 0; }
+  .move { --inset: 0; }
 }
 
 @media (prefers-reduced-motion: reduce) {

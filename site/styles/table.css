@@ -1,7 +1,10 @@
+/* There are --places, counting the jug. A few glasses stand in the middle, and don't grow. */
 .table {
-  display: grid;
-  grid-template-columns: repeat(10, minmax(0, 1fr));
-  width: min(100% - 1.5rem, max(66rem, 300vh - 62rem), 104rem);
+  --columns: max(10, var(--places));
+  display: flex;
+  flex-wrap: wrap;
+  justify-content: center;
+  width: min(100% - 1.5rem, var(--columns) * clamp(6.6rem, 30vh - 6.2rem, 10.4rem));
   margin: auto auto 0;
   padding-top: 1.5rem;
   isolation: isolate;
@@ -16,6 +19,7 @@
   display: flex;
   flex-direction: column;
   align-items: center;
+  width: calc(100% / var(--columns));
 
   > svg {
     width: 100%;
@@ -90,6 +94,7 @@
 }
 
 .move {
+  --inset: 3cqw;
   position: absolute;
   top: -0.75rem;
   display: grid;
@@ -102,8 +107,8 @@
   background: #2c180f;
   color: var(--faded);
 
-  &.to-left { left: 3cqw; }
-  &.to-right { right: 3cqw; }
+  &.to-left { left: var(--inset); }
+  &.to-right { right: var(--inset); }
   &[aria-disabled="false"]:hover { background: #5b321b; color: var(--cream); }
   &[aria-disabled="true"] { opacity: 0.3; }
 }

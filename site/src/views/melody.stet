@@ -12,6 +12,9 @@ live current = if listening.step is none { recital.step } else { listening.step 
 // In pixels. The beads stretch if there's room for the whole tune, and otherwise the row scrolls.
 fn width_of(step: Step) -> Int { max(58, 32 * step.halves) }
 
+// No more than this much of the last bead is kept in view, which leaves a phone room for the next.
+const look_back = 192
+
 pub view Melody() {
   live lowest = song.tune.notes().min() else 0
   live compass = max((song.tune.notes().max() else 0) - @lowest, 7)
@@ -21,11 +24,8 @@ pub view Melody() {
     restart on @current, song.tune
 
     index = @current else return
-    Window.scroll(
-      "melody",
-      song.tune.steps[..(index - 1).clamp(0, song.tune.steps.size)].sum(width_of),
-      0,
-    )
+    widths = song.tune.steps[..min(index, song.tune.steps.size)].map(width_of)
+    Window.scroll("melody", widths.sum() - min(widths.last() else 0, look_back), 0)
   }
 
   <ol id="melody" class="melody" aria-label="The notes" tabindex="0">
@@ -50,6 +50,7 @@ view Bead(index: Int, step: Step, height: F64) {
     if @part is some(part) {
       <span
         class="bead"
+        class.two-digits={part.place + 1 >= 10}
         class.tuned={song.is_tuned(part)}
         style.--hue="{dinner.pieces[part.place].hue}"
       >

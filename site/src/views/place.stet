@@ -13,8 +13,20 @@ import ./glassware
 import ./instrument { Instrument }
 import ./jug { JugPlace, PourButton }
 
+// The jug has a place too.
+live places = dinner.pieces.size + 1
+
+// A narrow screen has up to five places in a row, and they're shared evenly between the rows.
+live across = @places.ceil_div(@places.ceil_div(5))
+
 pub view Table() {
-  <section class="table" class.toasting={recital.is_finished} aria-label="The table">
+  <section
+    class="table"
+    class.toasting={recital.is_finished}
+    style.--places="{@places}"
+    style.--across="{@across}"
+    aria-label="The table"
+  >
     <glassware.Gradients/>
     for place, piece in dinner.pieces key piece { <Place place={place} piece={piece}/> }
     <JugPlace/>
@@ -26,6 +38,7 @@ view Place(place: Int, piece: Piece) {
 
   <div
     class="place"
+    class.ends-row={(place + 1) % @across == 0}
     id="glass-{place + 1}"
     role="group"
     aria-label={piece.label}
