@@ -89,6 +89,51 @@ def nine_glasses_are_all_heard_and_do_not_clip(open_tab):
 
 
 @check
+def twelve_glasses_are_all_heard_and_do_not_clip(open_tab):
+    tab = open_tab(seconds=14)
+    tab.write_tune("C C# D D# E F F# G G# A A# B")
+    tab.click(".trouble button")
+    tab.click(".pour-all")
+    tab.wait(8)
+    for key in [*range(1, 10), *"qwe"]:
+        tab.key_down(key)
+    tab.wait(5)
+    tape = tab.finish()
+    chord = tape.at(12.5)
+    for note in range(72, 84):
+        expect(f"the share of note {note}", chord.share_near(note * 100), least=0.04)
+    expect("the peak", tape.peak(), most=1)
+
+
+@check
+def a_glass_that_is_put_away_falls_silent_whether_it_was_rubbed_or_struck(open_tab):
+    for source, seconds in ((".tools .primary", 0.6), ("#glass-2 .instrument", 0.05)):
+        tab = open_tab(seconds=4)
+        tab.click(source)
+        tab.wait(seconds)
+        tab.click('[aria-label="Cupboard"]')
+        tab.activate("#shelved-amber_goblet")
+        tab.wait(3)
+        tape = tab.finish()
+        expect("the peak before", tape.peak(), least=0.05)
+
+        # The echo alone is about 0.02, and a glass that's left to fade is 0.25 or more.
+        expect("the room's echo", tape.at(seconds + 0.15).loudness() / tape.peak(), most=0.05)
+        expect("the loudness after that", tape.at(seconds + 1.5).loudness(), most=SILENCE)
+
+
+@check
+def a_glass_that_is_moved_rings_on_at_its_own_pitch(open_tab):
+    tab = open_tab(seconds=4)
+    tab.hold_key(1, 2)
+    tab.click("#glass-1 .to-right")
+    tab.wait(1)
+    sound = tab.finish().at(2.05)
+    expect("the loudness", sound.loudness(), least=0.05)
+    expect("the share of its own pitch", sound.share_near(AFTER_DINNER[1]), least=0.98)
+
+
+@check
 def a_glass_falls_silent_if_the_frames_stop_as_in_a_hidden_tab(open_tab):
     tab = open_tab(seconds=8)
     tab.key_down(1)

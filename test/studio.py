@@ -91,16 +91,26 @@ class Tab:
     def wait(self, seconds, has_frames=True):
         self.evaluate(f"recorder.wait({seconds}, {json.dumps(has_frames)})")
 
-    def key_down(self, digit):
-        self.call("Input.dispatchKeyEvent", type="keyDown", key=str(digit), code=f"Digit{digit}")
+    def send_key(self, kind, key):
+        code = f"Digit{key}" if isinstance(key, int) else f"Key{key.upper()}"
+        self.call("Input.dispatchKeyEvent", type=kind, key=str(key), code=code)
 
-    def key_up(self, digit):
-        self.call("Input.dispatchKeyEvent", type="keyUp", key=str(digit), code=f"Digit{digit}")
+    def key_down(self, key):
+        self.send_key("keyDown", key)
 
-    def hold_key(self, digit, seconds):
-        self.key_down(digit)
+    def key_up(self, key):
+        self.send_key("keyUp", key)
+
+    def hold_key(self, key, seconds):
+        self.key_down(key)
         self.wait(seconds)
-        self.key_up(digit)
+        self.key_up(key)
+
+    def write_tune(self, notes):
+        self.click('button[aria-label="Write a tune"]')
+        self.evaluate("document.querySelector('textarea').select()")
+        self.call("Input.insertText", text=notes)
+        self.activate(".composer .primary")
 
     def middle_of(self, selector):
         box = self.evaluate(

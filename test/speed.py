@@ -1,0 +1,45 @@
+#!/usr/bin/env python3
+"""Checks that the hardest tunes don't stall the built page. `stet test --scripts` runs this."""
+import os
+import signal
+import sys
+import time
+
+sys.dont_write_bytecode = True
+import studio
+
+NAMES = "C C# D D# E F F# G G# A A# B".split()
+
+# Each is written out to 200 notes, and the table is laid for it if that's offered.
+TUNES = {
+    "the twelve notes that have the most glasses": range(72, 84),
+    "eight easy notes, and then four that have three glasses": [*range(74, 82), *range(85, 89)],
+    "every note that a glass reaches": range(64, 89),
+    "six octaves": range(36, 108),
+}
+
+# With the typing, each takes about a tenth of this.
+LIMIT_SECONDS = 3
+
+
+def main():
+    signal.signal(signal.SIGALRM, lambda *_: sys.exit("The page or Chromium has hung."))
+    signal.alarm(120)
+    slowest = 0
+    with studio.serving(os.environ["SITE"]) as open_tab:
+        tab = open_tab(seconds=1)
+        tab.write_tune("C")  # The first press sets the sound up, which isn't to be timed.
+        for title, notes in TUNES.items():
+            words = [f"{NAMES[note % 12]}{note // 12 - 1}" for note in notes]
+            start = time.monotonic()
+            tab.write_tune(" ".join((words * 200)[:200]))
+            tab.evaluate("document.querySelector('.trouble button:last-child')?.click()")
+            assert tab.evaluate("document.querySelectorAll('.bead').length") == 200
+            assert tab.evaluate("document.querySelectorAll('.fill-line').length") == 12
+            seconds = time.monotonic() - start
+            slowest = max(slowest, seconds)
+            print(f"{seconds:.2f} s: {title}")
+    return 1 if slowest > LIMIT_SECONDS else 0
+
+
+sys.exit(main())
