@@ -3,6 +3,8 @@
 import ./glass { Glass }
 import ./pitch { Note }
 
+part proofs/assignment
+
 // Every note has a glass that can reach it, and no two notes share one.
 pub spec fn is_assignment(glasses: [Glass], notes: [Note], places: [Int]) -> Bool {
   places.size == notes.size and every i in 0..places.size {
@@ -26,7 +28,15 @@ pub fn drops_needed(glasses: [Glass], notes: [Note], places: [Int]) -> Int {
   claim terminates
   claim result == range_list(0, notes.size).sum(i => glasses[places[i]].fill_line(notes[i]))
 
-  fill_lines(glasses, notes, places).sum()
+  var drops = 0
+  for at, place in places {
+    invariant 0 <= drops <= 500 * at
+    invariant drops == range_list(0, at).sum(i => glasses[places[i]].fill_line(notes[i]))
+
+    drops += glasses[place].fill_line(notes[at])
+  }
+
+  drops
 }
 
 // Finds an assignment if there is one. There's only one jug, so it picks one that takes the least
@@ -36,6 +46,7 @@ pub fn drops_needed(glasses: [Glass], notes: [Note], places: [Int]) -> Int {
 // If the glasses go from low to high, only a few notes are in doubt at once, so the drafts are few.
 pub fn assign(glasses: [Glass], notes: [Note]) -> List<Int>? {
   claim terminates
+  claim never panics
   claim if result is some(places) { is_assignment(glasses, notes, places) }
   claim every other: List<Int> {
     if is_assignment(glasses, notes, other) { is_as_good(glasses, notes, result, other) }
@@ -43,8 +54,19 @@ pub fn assign(glasses: [Glass], notes: [Note]) -> List<Int>? {
 
   var drafts: List<Draft> = [Draft { drops: 0, places: List.filled(notes.size, no_glass) }]
   for place in 0..glasses.size {
+    invariant every draft in drafts { is_draft(glasses, notes, draft, place) }
+    invariant misses_nothing(glasses, notes, drafts, place)
+
     drafts = thriftiest(ways_on(glasses, notes, drafts, place))
     if drafts.is_empty() { return none }
+  }
+
+  prove every places: List<Int> {
+    if is_assignment(glasses, notes, places) {
+      drops_before(glasses, notes, places, glasses.size) == drops_needed(glasses, notes, places)
+    }
+  } by {
+    all_the_drops_are_counted(glasses, notes, places)
   }
 
   drafts.filter(draft => not draft.places.has(no_glass)).min_by(draft => draft.drops)?.places
@@ -66,26 +88,101 @@ fn Draft.served(self) -> List<Bool> { @places.map(place => place != no_glass) }
 // The glass at `place` is either left spare, or takes a note that has none. A draft is dropped if
 // it leaves a note that no later glass reaches.
 fn ways_on(glasses: [Glass], notes: [Note], drafts: [Draft], place: Int) -> List<Draft> {
+  proved require 0 <= place < glasses.size
+  proved require every draft in drafts { is_draft(glasses, notes, draft, place) }
+  proved require misses_nothing(glasses, notes, drafts, place)
+  claim every way in result { is_draft(glasses, notes, way, place + 1) }
+  claim misses_nothing(glasses, notes, result, place + 1)
+
   var ways: List<Draft> = drafts
   for i, note in notes {
+    invariant every way in ways { is_draft(glasses, notes, way, place + 1) }
+    invariant every other: List<Int> {
+      if is_assignment(glasses, notes, other) and not other[i..].has(place) {
+        any way in ways { keeps_up(glasses, notes, way, other, place + 1) }
+      }
+    }
+
     if not glasses[place].reaches(note) { continue }
-    line = glasses[place].fill_line(note)
-    ways += drafts
-      .filter(draft => draft.places[i] == no_glass)
-      .map(draft => draft.giving(i, place, line))
+    ways += giving(glasses, notes, drafts, place, i)
   }
 
   can_wait = notes.map(note => glasses[place + 1..].any(glass => glass.reaches(note)))
-  ways.filter(way => way.leaves_only(can_wait))
+  prove every other: List<Int> {
+    every way in ways {
+      if is_assignment(glasses, notes, other) and keeps_up(glasses, notes, way, other, place + 1) {
+        way.leaves_only(can_wait)
+      }
+    }
+  } by {
+    prove every i in 0..notes.size {
+      if other[i] > place {
+        glasses[place + 1..][other[i] - place - 1].reaches(notes[i]) and can_wait[i]
+      }
+    }
+  }
+
+  var kept = List<Draft>()
+  for at, way in ways {
+    invariant every it in kept { ways.has(it) }
+    invariant every it in ways[..at] {
+      if it.leaves_only(can_wait) { kept.has(it) }
+    }
+
+    if way.leaves_only(can_wait) { kept.push(way) }
+  }
+
+  kept
 }
 
-fn Draft.giving(take self, i: Int, place: Int, line: Int) -> Draft {
-  @places[i] = place
-  @drops += line
-  self
+// Gives note `i` the glass at `place`, in each draft where it has none.
+fn giving(glasses: [Glass], notes: [Note], drafts: [Draft], place: Int, i: Int) -> List<Draft> {
+  proved require 0 <= place < glasses.size
+    and 0 <= i < notes.size
+    and glasses[place].reaches(notes[i])
+  proved require every draft in drafts { is_draft(glasses, notes, draft, place) }
+  proved require misses_nothing(glasses, notes, drafts, place)
+  claim every way in result { is_draft(glasses, notes, way, place + 1) }
+  claim every other: List<Int> {
+    if is_assignment(glasses, notes, other) and other[i] == place {
+      any way in result { keeps_up(glasses, notes, way, other, place + 1) }
+    }
+  }
+
+  line = glasses[place].fill_line(notes[i])
+  var ways = List<Draft>()
+  for at, draft in drafts {
+    invariant every way in ways { is_draft(glasses, notes, way, place + 1) }
+    invariant every seen in drafts[..at] {
+      if seen.places[i] == no_glass {
+        any way in ways {
+          way.places == seen.places.with_item_at(i, place) and way.drops == seen.drops + line
+        }
+      }
+    }
+
+    if draft.places[i] != no_glass { continue }
+    var way = Draft { ..draft, drops: draft.drops + line }
+    way.places[i] = place
+    proof giving_makes_a_draft(glasses, notes, draft, way, place, i)
+    ways.push(way)
+  }
+
+  prove every other: List<Int> {
+    if is_assignment(glasses, notes, other) and other[i] == place {
+      any way in ways { keeps_up(glasses, notes, way, other, place + 1) }
+    }
+  } by {
+    a_used_glass_adds_its_line(glasses, notes, other, i)
+  }
+
+  ways
 }
 
 fn Draft.leaves_only(self, can_wait: [Bool]) -> Bool {
+  proved require can_wait.size == @places.size
+  claim result == every i, place in @places { place != no_glass or can_wait[i] }
+
   for i, place in @places {
     if place == no_glass and not can_wait[i] { return false }
   }
@@ -95,8 +192,20 @@ fn Draft.leaves_only(self, can_wait: [Bool]) -> Bool {
 
 // Drafts that serve the same notes can be finished in the same ways, so only the best is kept.
 fn thriftiest(drafts: [Draft]) -> List<Draft> {
+  claim every kept in result { drafts.has(kept) }
+  claim every draft in drafts {
+    any kept in result {
+      kept.served() == draft.served() and kept.drops <= draft.drops
+    }
+  }
+
   var best = Map<List<Bool>, Draft>()
-  for draft in drafts {
+  for at, draft in drafts {
+    invariant every key, kept in best { drafts.has(kept) and kept.served() == key }
+    invariant every seen in drafts[..at] {
+      best.get(seen.served()) is some(kept) and kept.drops <= seen.drops
+    }
+
     served = draft.served()
     if best.get(served) is some(rival) and rival <= draft { continue }
     best[served] = draft

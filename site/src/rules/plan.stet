@@ -48,7 +48,7 @@ pub fn Plan.moved(self, places: [Int]) -> Plan {
 
 pub fn Plan.for_tune(glasses: [Glass], tune: Tune) -> Plan {
   claim terminates
-  claim never panics except ["deep recursion"]
+  claim never panics
   claim result == Plan(glasses, tune.notes())
   claim accounts_for(result, tune)
   claim is_fair(glasses, result, tune)
@@ -195,7 +195,7 @@ pub spec fn is_in_reach(glasses: [Glass], note: Note) -> Bool {
 // The shift that's closest to `from` at which the whole tune can be played.
 pub fn nearest_shift(glasses: [Glass], tune: Written, from: Shift) -> Shift? {
   claim terminates
-  claim never panics except ["deep recursion"]
+  claim never panics
   claim if result is some(shift) { is_playable(glasses, tune.transposed(shift).notes()) }
   claim every other: Shift {
     if is_playable(glasses, tune.transposed(other).notes()) {

@@ -2,6 +2,8 @@
 import ./cupboard { Piece, Setting, glasses_of }
 import ./water { Water, total_drops }
 
+part proofs/tabletop
+
 pub const max_glasses = 12
 
 // A table holds one to twelve glasses, and none of them twice.
@@ -18,7 +20,6 @@ pub spec fn are_different(pieces: [Piece]) -> Bool {
 pub type Tabletop { pub readonly pieces: List<Piece>, pub readonly water: Water }
   claim is_allowed(@pieces)
   claim @water.glasses == glasses_of(@pieces)
-  claim @water.jug + @water.levels.sum() == total_drops
 
 // Each glass begins a quarter full, from the same jug.
 pub fn Tabletop.after_dinner(setting: Setting) -> Tabletop {
@@ -53,7 +54,17 @@ pub fn Tabletop.lay(edit self, pieces: [Piece]) {
   claim every place, piece in pieces { @water.levels[place] == (old self).drops_in(piece) }
 
   var water = Water(glasses_of(pieces))
-  for place, piece in pieces { _ = water.pour(place, @drops_in(piece)) }
+  for place, piece in pieces {
+    invariant water.glasses == glasses_of(pieces)
+    invariant water.jug == total_drops - pieces[..place].sum(it => held(@pieces, @water.levels, it))
+    invariant every at, it in pieces {
+      water.levels[at] == if at < place { held(@pieces, @water.levels, it) } else { 0 }
+    }
+
+    proof some_hold_no_more_than_all(@pieces, @water.levels, pieces[..place + 1])
+    _ = water.pour(place, @drops_in(piece))
+  }
+
   self = Tabletop { pieces, water }
 }
 

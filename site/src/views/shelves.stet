@@ -48,7 +48,13 @@ pub fn range_of(glass: Glass) -> Text {
 }
 
 fn describe_room(count: Int) -> Text {
-  if count == 1 { return "The table needs at least one glass, so the last can’t be put away." }
-  if count == max_glasses { return "The table holds only twelve glasses. Put one away to make room." }
+  if count == 1 {
+    return "The table needs at least one glass, so the last can’t be put away."
+  }
+
+  if count == max_glasses {
+    return "The table holds only twelve glasses. Put one away to make room."
+  }
+
   "{count} glasses are out. Press a glass to bring it out or put it away."
 }
