@@ -50,7 +50,25 @@ pub fn lay(setting: Setting) -> List<Piece> {
   List.filled_by(places, place => Piece.all[2 * place + ((setting >> place) & 1)])
 }
 
-pub fn glasses_of(pieces: [Piece]) -> List<Glass> { pieces.map(piece => piece.glass()) }
+pub fn glasses_of(pieces: [Piece]) -> List<Glass> {
+  claim result == glassware(pieces)
+
+  pieces.map(piece => piece.glass())
+}
+
+// The same, for proofs, which can't count on there being memory for a List.
+pub spec fn glassware(pieces: [Piece]) -> [Glass] { pieces.map(piece => piece.glass()) }
+
+pub spec fn are_different(pieces: [Piece]) -> Bool {
+  every place, piece in pieces {
+    every earlier in 0..place { pieces[earlier] != piece }
+  }
+}
 
 // The same glasses, in the order that the cupboard keeps them.
-pub fn shelved(pieces: [Piece]) -> List<Piece> { Piece.all.filter(piece => pieces.has(piece)) }
+pub fn shelved(pieces: [Piece]) -> List<Piece> {
+  claim are_different(result)
+  claim every piece: Piece { result.has(piece) == pieces.has(piece) }
+
+  Piece.all.filter(piece => pieces.has(piece))
+}

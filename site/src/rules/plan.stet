@@ -42,6 +42,11 @@ pub fn Plan.part_for(self, note: Note) -> Part? {
 // The same plan, once the glass that was at each place has gone to `places[place]`.
 pub fn Plan.moved(self, places: [Int]) -> Plan {
   proved require every part in @parts { 0 <= part.place < places.size }
+  claim result.drops == @drops and result.left_out == @left_out and result.notes() == @notes()
+  claim result.parts.size == @parts.size
+  claim every i, part in @parts {
+    result.parts[i] == Part { ..part, place: places[part.place] }
+  }
 
   Plan { ..self, parts: @parts.map(part => Part { ..part, place: places[part.place] }) }
 }
@@ -192,29 +197,34 @@ pub spec fn is_in_reach(glasses: [Glass], note: Note) -> Bool {
   any glass in glasses { glass.reaches(note) }
 }
 
-// The shift that's closest to `from` at which the whole tune can be played.
+// The shift that's closest to `from` at which the whole tune can be played, and the lower in a tie.
 pub fn nearest_shift(glasses: [Glass], tune: Written, from: Shift) -> Shift? {
   claim terminates
   claim never panics
   claim if result is some(shift) { is_playable(glasses, tune.transposed(shift).notes()) }
   claim every other: Shift {
     if is_playable(glasses, tune.transposed(other).notes()) {
-      result is some(shift) and (shift - from).abs() <= (other - from).abs()
+      result is some(shift) and is_preferred(shift, other, from)
     }
   }
 
   nearest_first(from).first_where(shift => fits(glasses, tune.transposed(shift).notes()))
 }
 
+pub spec fn is_preferred(shift: Int, other: Int, from: Int) -> Bool {
+  (shift - from).abs() < (other - from).abs()
+    or ((shift - from).abs() == (other - from).abs() and shift <= other)
+}
+
 fn nearest_first(from: Shift) -> List<Shift> {
   claim every shift: Shift { result.has(shift) }
   claim every i, shift in result {
-    every earlier in 0..i { (result[earlier] - from).abs() <= (shift - from).abs() }
+    every earlier in 0..i { is_preferred(result[earlier], shift, from) }
   }
 
   shifts: List<Shift> = List.filled_by(2 * max_shift + 1, i => i - max_shift)
   prove every shift: Shift { shifts[shift + max_shift] == shift }
-  shifts.sorted_by(shift => (shift - from).abs())
+  shifts.sorted_by(shift => ((shift - from).abs(), shift))
 }
 
 // There are glasses for all the notes, and water for all their lines.

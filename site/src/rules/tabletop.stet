@@ -1,5 +1,5 @@
 // The glasses that are out of the cupboard, from left to right, and the water in them.
-import ./cupboard { Piece, Setting, glasses_of }
+import ./cupboard { Piece, Setting, are_different, glasses_of }
 import ./water { Water, total_drops }
 
 part proofs/tabletop
@@ -8,12 +8,6 @@ pub const max_glasses = 12
 
 // A table holds one to twelve glasses, and none of them twice.
 pub spec fn is_allowed(pieces: [Piece]) -> Bool { 1 <= pieces.size <= 12 and are_different(pieces) }
-
-pub spec fn are_different(pieces: [Piece]) -> Bool {
-  every place, piece in pieces {
-    every earlier in 0..place { pieces[earlier] != piece }
-  }
-}
 
 // A glass is in the cupboard just when it isn't one of `pieces`. Other files can't write these
 // fields, so the claims hold whatever the page does.
