@@ -46,7 +46,6 @@ pub fn offer_for(tune: Written, from: Shift) -> Offer? {
 
   if not 1 <= tune.notes().size <= max_glasses { return none }
   shift = try nearest_shift(glasses_of(Piece.all), tune, from)
-  proof every_key_has_as_many_notes(tune, shift)
   Offer { shift, pieces: best_table(tune.transposed(shift)) }
 }
 

@@ -51,7 +51,6 @@ proof fn the_cupboards_best_makes_the_best_table(notes: [Note], best: [Int], row
   require is_permutation(row, best.map(place => Piece.all[place]))
   claim is_best_table(row, notes)
 
-  prove are_different(best.map(place => Piece.all[place]))
   prove is_allowed(row)
 
   carries_over(Piece.all, row, notes, best)

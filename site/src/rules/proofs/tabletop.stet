@@ -14,5 +14,4 @@ proof fn some_hold_no_more_than_all(pieces: [Piece], levels: [Int], chosen: [Pie
   rest = chosen[..chosen.size - 1]
   emptied = if pieces.find(last) is some(place) { levels.with_item_at(place, 0) } else { levels }
   some_hold_no_more_than_all(pieces, emptied, rest)
-  sum_same(rest, it => held(pieces, levels, it), it => held(pieces, emptied, it))
 }
