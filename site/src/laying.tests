@@ -73,6 +73,18 @@ test "the offer says how far it moves the tune from the key that it's in now" {
   expect tab.is_visible("2 semitones up") and laid(tab) == ["Rose cordial 22"]
 }
 
+test "laying the table lifts her finger, even if it lays the glasses that were there" {
+  tab = open_tab("/")
+  write(tab, "E6")
+  for _ in 0..2 {
+    tab.click("A semitone higher")
+    tab.key_down("1")
+    tab.click("Lay the table for this tune, 1 semitone down")
+    expect laid(tab) == ["Rose cordial 22"] and tab.count(css(".finger")) == 0
+    tab.key_up("1")
+  }
+}
+
 test "if no table would do, there's no offer, and the warning says so" {
   (notes, beginning, end) = each(
     ("C2 C7", "No glass here can reach C2 or C7.", "The cupboard can’t help."),

@@ -25,8 +25,9 @@ pub fn move(place: Int, side: Side) {
 
 pub fn line_up() { lay(lined_up(dinner.pieces, song.plan)) }
 
+// This interrupts her even if the right glasses are out, and only the key changes.
 pub fn accept(take offer: Offer) {
-  lay(offer.pieces)
+  interrupt(() => dinner.lay(offer.pieces))
   song.transpose_to(offer.shift)
 }
 
