@@ -1,9 +1,9 @@
 # A Table of Glasses
 
-Dinner is over, and you have nine mismatched glasses and one jug of water. Tune the glasses for a
-song, and play it on their rims. The page synthesizes all of its sound.
+Dinner is over, and you have nine mismatched glasses, nine more in the cupboard, and one jug of water.
+Tune the glasses for a song, and play it on their rims. The page synthesizes all of its sound.
 
-- **Play** by pressing on a glass and circling its rim, about once a second. Or hold the keys 1 to 9.
+- **Play** by pressing on a glass and circling its rim, about once a second. Or hold its key.
   A tap gives a clink.
 - **Wet your finger** in the bowl, or with the 0 key, when it starts to squeak.
 - **Pick a tune,** or write your own. Each note gets a glass, and that glass gets a fill line.
@@ -15,7 +15,7 @@ It's written in Stet, whose pages are experimental. It has been tried only in Ch
 
     stet run --watch       # serves the page
     stet test              # some of the tests need Chromium
-    stet test --scripts    # also records the sound, which needs Python 3.10 or later
+    stet test --scripts    # also records the sound and times the page, with Python 3.10 or later
     stet prove
 
 ## Laying the table
@@ -26,13 +26,15 @@ It's written in Stet, whose pages are experimental. It has been tried only in Ch
 - **The arrows on a card** move its glass one place. **"Line them up"** orders the glasses by their
   notes, lowest on the left, and then the spare ones as they stood. A moved glass keeps its water, its
   note and its line, and you keep your place in the tune.
-- **Numbers and keys go by place.** Q, W and E play places 10, 11 and 12.
+- **Numbers and keys go by place.** Q, W and E play places 10, 11 and 12. They go by the letter that
+  they type, or by where they are if the keyboard has another alphabet.
 - **"Lay the table for this tune"** is in the warning whenever some twelve glasses or fewer would fit
   the tune, in some key. It takes the nearest such key, and the lower in a tie. It lays the glasses whose
   lines take the least water, lined up and with none spare, and leaves the pouring to you. If nothing
   would fit, the warning says that the cupboard can't help.
 - **Any change to the table** stops "Listen" and any pour, and lifts every finger. A ringing glass takes
-  its tone with it, and one that's put away falls silent.
+  its tone with it, and one that's put away falls silent. A press that's refused, or that lines up
+  glasses that are in line already, interrupts nothing.
 - **"Other glasses"** lays one of 512 tables of nine. A reload brings back the first.
 
 ## What's proved
@@ -43,7 +45,22 @@ It's written in Stet, whose pages are experimental. It has been tried only in Ch
   stops short only for lack of water or room.
 - Every drop lowers a glass's pitch, which stays within that glass's range.
 
-**The plan for a tune,** on any glasses
+**The table**
+- It holds one to twelve glasses, and none twice. The cupboard is just those that aren't on it.
+- A glass comes out at the right end, and the rest close up when one is put away. That's refused just
+  at those two limits.
+- When glasses are brought out, put away, moved or laid for a tune, those that stay keep their water and
+  new ones are empty. The jug has the rest of the 750 drops.
+- In whatever order the same glasses stand, each gets the same note and the same line.
+- A move takes a glass one place, and "Line them up" gives the order above. Both keep the same glasses.
+
+**The table that's offered**
+- If any table of one to twelve glasses fits the tune in any allowed key, one is offered. It's in the
+  nearest such key, and the lower in a tie.
+- The tune fits it, it has as many glasses as the tune has different notes, and no other table takes
+  less water in that key.
+
+**The plan for a tune,** on any table
 - Each of the tune's notes either has one glass or is left out, and the plan has no other notes.
 - Each assigned note has its own glass, which can reach it, and is in tune when filled to its line.
   No other number of drops comes closer.
@@ -56,8 +73,8 @@ It's written in Stet, whose pages are experimental. It has been tried only in Ch
 - A tune *fits* if every note can have a glass, with lines that take no more than 750 drops. There's a
   warning just when it doesn't. The warning has every left-out note, each with its true reason, and
   says whether the lines take too much water.
-- The key that's offered fits, and no nearer one does. If none is offered, none within two octaves of
-  the written key fits.
+- The key that's offered fits, and no nearer one does. It's the lower in a tie. If none is offered, none
+  within two octaves of the written key fits.
 
 **"Pour for me"**
 - Each pour that it chooses takes a glass toward its line and not past it, or takes water from a
@@ -68,8 +85,9 @@ It's written in Stet, whose pages are experimental. It has been tried only in Ch
 - A tune that's been read has 1 to 200 notes, and can be moved up to 24 semitones either way. That
   moves every note alike, and keeps the rhythm and the words.
 
-Reading a tune, transposing it, planning it, finding its warning or another key, and pouring into a
-glass that's on the table never panic. The searches for a plan and a key always end.
+Reading a tune, transposing it, planning it, finding its warning, another key or a table, lining up,
+and pouring into a glass that's on the table never panic. The searches for a plan, a key and a table
+always end.
 
 ### Where the proofs stop
 
@@ -77,12 +95,13 @@ glass that's on the table never panic. The searches for a plan and a key always 
   and water, carries out the pours and shows the answers is only tested.
 - They assume that memory and the stack don't run out, and don't say how long a search takes.
 - Those about "Pour for me" are for calls that don't panic, and for a plan that was made for the
-  glasses that the water is in. A `tested claim` compares those glasses after each event in a test.
+  glasses that the water is in.
 
 ## What's checked as the page runs
 
 Where the compiler can't prove them, the limits on a glass, a note, a shift and a table's number are
-checked when one is made. So is the place of a glass that's poured into. A failed check is a panic.
+checked when one is made. So are the place of a glass that's poured into or moved, and the limits on a
+table that's laid. A failed check is a panic.
 
 ## What's only tested
 
@@ -94,11 +113,16 @@ checked when one is made. So is the place of a glass that's poured into. A faile
 - That "Pour for me" leaves a spare glass alone unless it needs the water, and that it pours what there
   is when there's too little.
 - Following you through the tune, and "Listen".
-- That each built-in song can be played on each of the 512 tables, in some key.
+- What a change to the table interrupts, whether the tune starts over, and that a tone stays with its
+  glass.
+- That the table that's offered comes lined up, and that a move is refused only at the end of the row.
+- That no tune stalls the page. test/speed.py times four hard ones, of 200 notes each.
+- That each built-in song but Silent Night can be played on each of the 512 tables, in some key.
 - The sound. test/sound.py plays the built page in Chromium and measures its samples: each glass's
   pitch to a cent, its purity, its building and lingering, the squeak, clinks, drips, a whole tune,
-  muting, and nine glasses without clipping. It renders them into a buffer, on a simulated clock, so it
-  can't notice a real speaker's dropouts, or whether the sound is pleasant.
+  muting, a glass that's moved or put away, and twelve glasses without clipping. It renders them into a
+  buffer, on a simulated clock, so it can't notice a real speaker's dropouts, or whether the sound is
+  pleasant.
 
 ## What the owner has settled
 
@@ -119,6 +143,7 @@ checked when one is made. So is the place of a glass that's poured into. A faile
   says that there's too little water, and offers the nearest key that fits, if any does.
 - If some notes can't have a glass, those that are played most get one first, and the rest are skipped.
   The warning names them, unless the tune has more different notes than there are glasses.
+- If a note takes the same water in two glasses, the one that's earlier in the cupboard gets it.
 - Any tune can be moved two octaves up or down, even where no glass reaches it.
 - A glass is in tune within 12 cents.
 - The finger bowl has its own water, which isn't counted. All your fingers are dipped, and dry, together.
@@ -134,4 +159,5 @@ them, and sound/ has the synthesizer, behind a port that tests can listen to.
 The page uses Stet's look, icons, dialog and tooltips. It leaves out widgets/shortcuts, which reports
 presses, since a glass needs to know how long its key is held. It leaves out widgets/toasts, since its
 advice and warnings should stay for as long as they're true, and widgets/menus, since a plain select
-does for the list of tunes.
+does for the list of tunes. It leaves out extra/sortable, since a glass moves one place at a time, and
+dragging on one is how it's played.
