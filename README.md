@@ -22,7 +22,7 @@ It's written in Stet, whose pages are experimental. It has been tried only in Ch
 
 - **"Cupboard"** shows all eighteen glasses. Press one to bring it out or put it away. The table holds
   one to twelve. A glass comes out empty, at the right end, and one that's put away gives its water to
-  the jug. The lines are drawn again, and the tune starts over.
+  the jug. The tune starts over.
 - **The arrows on a card** move its glass one place. **"Line them up"** orders the glasses by their
   notes, lowest on the left, and then the spare ones as they stood. A moved glass keeps its water, its
   note and its line, and you keep your place in the tune.
@@ -36,6 +36,27 @@ It's written in Stet, whose pages are experimental. It has been tried only in Ch
   its tone with it, and one that's put away falls silent. A press that's refused, or that lines up
   glasses that are in line already, interrupts nothing.
 - **"Other glasses"** lays one of 512 tables of nine. A reload brings back the first.
+
+## Your lines, when you visit the cupboard
+
+The glasses that stay keep their notes and lines. The beads, the warning, "Pour for me" and "Listen" all
+go by the lines that you see.
+
+- **A glass that comes out** takes a note that it reaches and that has no glass: the most played, and the
+  first in the tune in a tie. Otherwise it's spare.
+- **The note of a glass that's put away** goes to the spare glass whose line for it takes the least
+  water, and the earlier in the cupboard in a tie. If none reaches it, it's left out, however often it's
+  played. Putting away a spare glass changes no line.
+- **Lines move only to save the tune.** Two older rules outrank those above. If these glasses can give
+  every note one, they do, as SPEC.md says. If they can do that within 750 drops, they do, so there's no
+  warning for a tune that fits. The page moves as few lines as that needs, and then takes the least water.
+- **All the lines are drawn afresh,** for the least water, when you pick another tune, save one or change
+  the key, and by "Other glasses" and "Lay the table for this tune". They are too if another tab changes
+  the tune that you're on.
+
+**A question for the owner:** is the third of these what you want? The ticket doesn't mention it. Put away
+the Honey tulip on a fresh page, and no spare glass reaches D5, so three other lines move to keep Twinkle
+whole.
 
 ## What's proved
 
