@@ -111,7 +111,7 @@ def a_glass_that_is_put_away_falls_silent_whether_it_was_rubbed_or_struck(open_t
         tab = open_tab(seconds=4)
         tab.click(source)
         tab.wait(seconds)
-        tab.click('[aria-label="Cupboard"]')
+        tab.click("#cupboard")
         tab.activate("#shelved-amber_goblet")
         tab.wait(3)
         tape = tab.finish()

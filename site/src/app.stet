@@ -29,12 +29,11 @@ view Page() {
     <header>
       <h1>"A Table of Glasses"</h1>
       <CupboardButton/>
-      <button class="ghost" aria-label="Line them up" on.click={arranging.line_up()}>
-        <Icon name={icons.chart_no_axes_column_increasing}/>
-        <span class="wide-only">"Line them up"</span>
+      <button class="ghost" on.click={arranging.line_up()}>
+        <Icon name={icons.chart_no_axes_column_increasing}/>"Line them up"
       </button>
-      <button class="ghost" aria-label="Other glasses" on.click={arranging.change_glasses()}>
-        <Icon name={icons.shuffle}/><span class="wide-only">"Other glasses"</span>
+      <button class="ghost" on.click={arranging.change_glasses()}>
+        <Icon name={icons.shuffle}/>"Other glasses"
       </button>
       <SoundButton/>
     </header>
@@ -52,8 +51,8 @@ view Page() {
 view CupboardButton() {
   var is_open = false
 
-  <button class="ghost" aria-label="Cupboard" on.click={@is_open = true}>
-    <Icon name={icons.wine}/><span class="wide-only">"Cupboard"</span>
+  <button class="ghost" id="cupboard" on.click={@is_open = true}>
+    <Icon name={icons.wine}/>"Cupboard"
   </button>
   if @is_open { <Shelves on.close={@is_open = false}/> }
 }

@@ -1,4 +1,4 @@
-import test_tabs { BoundingBox, BrowserTab, css, open_tab }
+import test_tabs { BoundingBox, BrowserTab, css, open_blank_tab, open_tab }
 import ./helpers { QuietSpeaker, hold_key, on_glass, toggle, write }
 import ./rules/cupboard
 import ./sound/speaker { Speaker }
@@ -35,6 +35,21 @@ test "with twelve glasses, nothing spills out of a card, a bead or the cupboard"
     tab.click("Cupboard")
     expect not tab.overflows_horizontally(css(".cupboard, .shelved"))
     tab.click("Close")
+  }
+}
+
+test "on a phone, the header's buttons show their words, and nothing runs off the side" {
+  set_time_limit(120s)
+  tab = open_blank_tab()
+  if each(true, false) { tab.add_touch_screen() }
+  tab.visit("/")
+  for width in [320, 360, 390, 560, 720] {
+    tab.resize(width, 780)
+    expect not tab.overflows_horizontally(css("html, header, header > *"))
+    expect tab.texts(css("header > button"))[..3] == ["Cupboard", "Line them up", "Other glasses"]
+    boxes = tab.bounding_boxes(css("header > *"))
+    expect boxes[0].x >= 0.0 and right(boxes[4]) <= F64(width)
+    for i in 1..5 { expect right(boxes[i - 1]) <= boxes[i].x }
   }
 }
 

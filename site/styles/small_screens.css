@@ -74,12 +74,31 @@
   }
 }
 
+/* The header has no room for both words and icons, and the icons alone are easy to mistake. */
+@media (max-width: 44rem) {
+  .room > header > button:not(.icon) {
+    border: 1px solid #f6ecd933;
+
+    svg { display: none; }
+  }
+}
+
 @media (max-width: 34rem) {
+  /* The words wrap, since a second row of buttons would push the glasses off the screen. */
   .room > header {
-    gap: 0;
+    width: calc(100% - 1rem);
     margin-block: 0.2rem;
 
-    > button { padding-inline: 0.5rem; }
+    h1 { font-size: clamp(1rem, 4.4vw, 1.35rem); line-height: 1; }
+
+    > button:not(.icon) {
+      width: 3.7rem;
+      min-width: min-content;
+      padding: 0 0.25rem;
+      font-size: 0.75rem;
+      line-height: 1.1;
+      white-space: normal;
+    }
   }
 
   .tools {
