@@ -2,6 +2,7 @@
 // its glass on the table.
 import ./glass { Glass }
 import ./pitch { Note }
+import ./water { total_drops }
 
 part proofs/assignment
 
@@ -36,9 +37,6 @@ pub fn drops_needed(glasses: [Glass], notes: [Note], places: [Int]) -> Int {
 
 // Finds an assignment if there is one. There's only one jug, so it picks one that takes the least
 // water. In a tie, the earlier notes get the earlier glasses.
-//
-// It goes along the glasses, and keeps one draft for each set of notes that they could have served.
-// If the glasses go from low to high, only a few notes are in doubt at once, so the drafts are few.
 pub fn assign(glasses: [Glass], notes: [Note]) -> List<Int>? {
   claim terminates
   claim never panics
@@ -47,13 +45,31 @@ pub fn assign(glasses: [Glass], notes: [Note]) -> List<Int>? {
     if is_assignment(glasses, notes, other) { is_as_good(glasses, notes, result, other) }
   }
 
+  search(glasses, notes, List.filled(notes.size, none)).min_by(draft => draft.drops)?.places
+}
+
+// The same, for notes that may have lines already, on the glasses at `homes`. It stays within the
+// water if it can. After that it leaves the most notes at home, and then takes the least water.
+pub fn reassign(glasses: [Glass], notes: [Note], homes: [Int?]) -> List<Int>? {
+  require homes.size == notes.size
+
+  drafts = search(glasses, notes, homes)
+  drafts.min_by(draft => (draft.drops > total_drops, -draft.at_home, draft.drops))?.places
+}
+
+// For each number of notes that can be left at home, finds the assignment with the least water.
+//
+// It goes along the glasses, and keeps such drafts for each set of notes that they could have
+// served. If the glasses go from low to high, only a few notes are in doubt at once, so the drafts
+// are few.
+fn search(glasses: [Glass], notes: [Note], homes: [Int?]) -> List<Draft> {
   var drafts: List<Draft> = [Draft { drops: 0, places: List.filled(notes.size, no_glass) }]
   for place in 0..glasses.size {
     invariant every draft in drafts { is_draft(glasses, notes, draft, place) }
     invariant misses_nothing(glasses, notes, drafts, place)
 
-    drafts = thriftiest(ways_on(glasses, notes, drafts, place))
-    if drafts.is_empty() { return none }
+    drafts = thriftiest(ways_on(glasses, notes, homes, drafts, place))
+    if drafts.is_empty() { return [] }
   }
 
   prove every places: List<Int> {
@@ -64,7 +80,7 @@ pub fn assign(glasses: [Glass], notes: [Note]) -> List<Int>? {
     all_the_drops_are_counted(glasses, notes, places)
   }
 
-  drafts.filter(draft => not draft.places.has(no_glass)).min_by(draft => draft.drops)?.places
+  drafts.filter(draft => not draft.places.has(no_glass))
 }
 
 pub spec fn is_as_good(glasses: [Glass], notes: [Note], found: List<Int>?, other: [Int]) -> Bool {
@@ -73,16 +89,23 @@ pub spec fn is_as_good(glasses: [Glass], notes: [Note], found: List<Int>?, other
 }
 
 // An assignment in the making, in which a note's place may still be `no_glass`.
-data Draft { drops: Int, places: List<Int> }
+data Draft { drops: Int, places: List<Int>, at_home: Int = 0 }
 Draft is Ordered
 
 const no_glass = -1
 
-fn Draft.served(self) -> List<Bool> { @places.map(place => place != no_glass) }
+// Which notes it serves, and how many of them are at home.
+fn Draft.kind(self) -> (List<Bool>, Int) { (@places.map(place => place != no_glass), @at_home) }
 
 // The glass at `place` is either left spare, or takes a note that has none. A draft is dropped if
 // it leaves a note that no later glass reaches.
-fn ways_on(glasses: [Glass], notes: [Note], drafts: [Draft], place: Int) -> List<Draft> {
+fn ways_on(
+  glasses: [Glass],
+  notes: [Note],
+  homes: [Int?],
+  drafts: [Draft],
+  place: Int,
+) -> List<Draft> {
   proved require 0 <= place < glasses.size
   proved require every draft in drafts { is_draft(glasses, notes, draft, place) }
   proved require misses_nothing(glasses, notes, drafts, place)
@@ -99,7 +122,7 @@ fn ways_on(glasses: [Glass], notes: [Note], drafts: [Draft], place: Int) -> List
     }
 
     if not glasses[place].reaches(note) { continue }
-    ways += giving(glasses, notes, drafts, place, i)
+    ways += giving(glasses, notes, homes, drafts, place, i)
   }
 
   can_wait = notes.map(note => glasses[place + 1..].any(glass => glass.reaches(note)))
@@ -131,7 +154,14 @@ fn ways_on(glasses: [Glass], notes: [Note], drafts: [Draft], place: Int) -> List
 }
 
 // Gives note `i` the glass at `place`, in each draft where it has none.
-fn giving(glasses: [Glass], notes: [Note], drafts: [Draft], place: Int, i: Int) -> List<Draft> {
+fn giving(
+  glasses: [Glass],
+  notes: [Note],
+  homes: [Int?],
+  drafts: [Draft],
+  place: Int,
+  i: Int,
+) -> List<Draft> {
   proved require 0 <= place < glasses.size
     and 0 <= i < notes.size
     and glasses[place].reaches(notes[i])
@@ -159,6 +189,7 @@ fn giving(glasses: [Glass], notes: [Note], drafts: [Draft], place: Int, i: Int) 
     if draft.places[i] != no_glass { continue }
     var way = Draft { ..draft, drops: draft.drops + line }
     way.places[i] = place
+    if homes[i] == place { way.at_home += 1 }
     proof giving_makes_a_draft(glasses, notes, draft, way, place, i)
     ways.push(way)
   }
@@ -185,25 +216,23 @@ fn Draft.leaves_only(self, can_wait: [Bool]) -> Bool {
   true
 }
 
-// Drafts that serve the same notes can be finished in the same ways, so only the best is kept.
+// Drafts of one kind can be finished in the same ways, so only the best is kept.
 fn thriftiest(drafts: [Draft]) -> List<Draft> {
   claim every kept in result { drafts.has(kept) }
   claim every draft in drafts {
-    any kept in result {
-      kept.served() == draft.served() and kept.drops <= draft.drops
-    }
+    any kept in result { kept.kind() == draft.kind() and kept.drops <= draft.drops }
   }
 
-  var best = Map<List<Bool>, Draft>()
+  var best = Map<(List<Bool>, Int), Draft>()
   for at, draft in drafts {
-    invariant every key, kept in best { drafts.has(kept) and kept.served() == key }
+    invariant every key, kept in best { drafts.has(kept) and kept.kind() == key }
     invariant every seen in drafts[..at] {
-      best.get(seen.served()) is some(kept) and kept.drops <= seen.drops
+      best.get(seen.kind()) is some(kept) and kept.drops <= seen.drops
     }
 
-    served = draft.served()
-    if best.get(served) is some(rival) and rival <= draft { continue }
-    best[served] = draft
+    kind = draft.kind()
+    if best.get(kind) is some(rival) and rival <= draft { continue }
+    best[kind] = draft
   }
 
   best.values()

@@ -60,3 +60,21 @@ test "twelve notes are assigned among all eighteen glasses" {
   places = assign(glasses, notes) else panic("there's no assignment")
   expect drops_needed(glasses, notes, places) == 547
 }
+
+test "a note stays at home though another glass takes less water, unless it's in the way" {
+  glasses = [plain_glass(70, 73), plain_glass(70, 74), plain_glass(71, 75)]
+  expect reassign(glasses, [72], [2]) == [2]
+  expect reassign(glasses, [72, 75], [2, none]) == [0, 2]
+  expect reassign(glasses, [72, 76], [2, none]) is none
+}
+
+test "notes stay at home for every drop that there is, but not for one more" {
+  (highest, place) = each((7950, 1), (7951, 2))
+  glasses = [plain_glass(67, 72), Glass { highest, span: 400, capacity: 400 }, plain_glass(75, 78)]
+  expect reassign(glasses, [67, 77], [0, 1]) == [0, place]
+}
+
+test "if there's too little water either way, the notes stay at home" {
+  glasses = [plain_glass(67, 72), plain_glass(76, 81), plain_glass(76, 80)]
+  expect reassign(glasses, [67, 77], [0, 1]) == [0, 1]
+}
