@@ -76,7 +76,7 @@ pub proof fn warns_just_when_the_tune_does_not_fit(pieces: List<Piece>, tune: Tu
   if plan.left_out.is_empty() { prove is_assignment(glassware(pieces), tune.notes(), places) }
 }
 
-fn place_of(pieces: [Piece], piece: Piece) -> Int {
+pub fn place_of(pieces: [Piece], piece: Piece) -> Int {
   pieces.find(piece) else panic("the glass isn't on the table")
 }
 

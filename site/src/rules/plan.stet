@@ -25,6 +25,10 @@ pub data Trouble {
   lacks_water: Bool = false,
 }
 
+pub fn Plan.from_parts(take parts: List<Part>, take left_out: List<Note>) -> Plan {
+  Plan { drops: parts.sum(part => part.line), parts, left_out }
+}
+
 pub fn Plan.part_at(self, place: Int) -> Part? {
   claim (result is none) == every part in @parts { part.place != place }
   claim if result is some(part) { part.place == place and @parts.has(part) }
