@@ -19,17 +19,17 @@ test "the cupboard shows each glass's picture, name and range, and whether it's 
   ]
 }
 
-test "a glass gives its water to the jug as it goes, and another comes out empty and gets a line" {
+test "a glass gives its water to the jug as it goes, and another comes out empty and spare" {
   tab = open_tab("/")
   toggle(tab, [:ruby_balloon])
   expect in_jug(tab) == 437 and laid(tab).first() == "Amber goblet 52"
   toggle(tab, [:forest_goblet])
   expect in_jug(tab) == 437 and laid(tab)[8..] == ["Forest goblet 0"]
-  expect tab.texts(on_glass(9, ":is(.fill-line, .task)")) == ["E5", "add 128"]
-  expect laid(tab)[2] == "Olive bell 42" and tab.texts(on_glass(3, ".fill-line")) == ["F5"]
-  expect laid(tab)[4] == "Teal coupe 35" and tab.texts(on_glass(5, ".task")) == ["spare"]
+  expect tab.texts(on_glass(9, ":is(.fill-line, .task)")) == ["spare"]
+  expect laid(tab)[2] == "Olive bell 42" and tab.texts(on_glass(3, ".fill-line")) == ["E5"]
+  expect laid(tab)[4] == "Teal coupe 35" and tab.texts(on_glass(5, ".task")) == ["add 93"]
   pour_to_lines(tab)
-  expect laid(tab)[2] == "Olive bell 39"
+  expect laid(tab)[2] == "Olive bell 82"
 }
 
 test "the cupboard can be worked by the keyboard" {

@@ -31,10 +31,15 @@ pub fn accept(take offer: Offer) {
   song.transpose_to(offer.shift)
 }
 
-pub fn change_glasses() { interrupt(() => dinner.change_glasses()) }
+pub fn change_glasses() {
+  interrupt(() => dinner.change_glasses())
+  song.draw_afresh()
+}
 
 fn lay(take pieces: List<Piece>) {
-  if pieces != dinner.pieces { interrupt(() => dinner.lay(pieces)) }
+  if pieces == dinner.pieces { return }
+  song.keep_lines_on(pieces)
+  interrupt(() => dinner.lay(pieces))
 }
 
 // All of these know a glass by its place, so none may carry on as it was.

@@ -2,7 +2,8 @@
 import json { Json }
 import storage
 import unicode
-import ../rules/arrangement { plan_for }
+import ../rules/cupboard { Piece }
+import ../rules/lines { Lines }
 import ../rules/offer { offer_for }
 import ../rules/pitch
 import ../rules/plan { Part, nearest_shift }
@@ -29,7 +30,16 @@ pub live choice = if @wanted < @book.size { @wanted } else { 0 }
 live written = @book[@choice]
 
 pub live tune = @written.transposed(@shift)
-pub live plan = plan_for(dinner.pieces, @tune)
+
+// Her lines, if she has changed the table by hand since they were last drawn afresh.
+var kept: Lines? = none
+
+live drawn = match @kept {
+  some(kept) if kept.notes == @tune.notes() => kept
+  else => Lines(dinner.pieces, @tune)
+}
+
+pub live plan = @drawn.plan()
 pub live trouble = @plan.trouble(dinner.glasses)
 pub live better_shift = nearest_shift(dinner.glasses, @written, @shift)
 pub live offer = offer_for(@written, @shift)
@@ -56,7 +66,22 @@ pub fn choose(number: Int) {
   transpose_to(0)
 }
 
-pub fn transpose_to(semitones: Int) { @shift = semitones.clamp(-max_shift, max_shift) }
+pub fn transpose_to(semitones: Int) {
+  @shift = semitones.clamp(-max_shift, max_shift)
+  draw_afresh()
+}
+
+// Call this just before `pieces` are laid, while the lines are still those that she sees.
+pub fn keep_lines_on(pieces: [Piece]) { @kept = @drawn.kept_on(pieces) }
+
+pub fn draw_afresh() { @kept = none }
+
+// Another tab may rewrite her tune. The old lines mustn't come back if it's then put back.
+task forget_old_lines {
+  restart on @tune
+
+  draw_afresh()
+}
 
 pub fn is_tuned(part: Part) -> Bool {
   pitch.is_in_tune(dinner.water.pitch_at(part.place), part.note)
