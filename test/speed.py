@@ -21,6 +21,27 @@ TUNES = {
 # With the typing, each takes about a tenth of this.
 LIMIT_SECONDS = 3
 
+# Puts away every third glass, tries each of the others in its place, and brings it back. Gives
+# the time of the slowest press, in seconds.
+RUMMAGE = """(async () => {
+  let slowest = 0;
+  const press = async button => {
+    const start = Date.now(), before = button.ariaPressed;
+    button.click();
+    await null;
+    if (button.ariaPressed === before) throw new Error("The press did nothing.");
+    slowest = Math.max(slowest, Date.now() - start);
+  };
+  const shelved = isOut => document.querySelectorAll(`.shelved[aria-pressed=${isOut}]`);
+  const others = shelved(false);
+  for (const glass of [...shelved(true)].filter((_, i) => i % 3 === 0)) {
+    await press(glass);
+    for (const other of others) { await press(other); await press(other); }
+    await press(glass);
+  }
+  return slowest / 1000;
+})()"""
+
 
 def main():
     signal.signal(signal.SIGALRM, lambda *_: sys.exit("The page or Chromium has hung."))
@@ -37,8 +58,11 @@ def main():
             assert tab.evaluate("document.querySelectorAll('.bead').length") == 200
             assert tab.evaluate("document.querySelectorAll('.fill-line').length") == 12
             seconds = time.monotonic() - start
-            slowest = max(slowest, seconds)
-            print(f"{seconds:.2f} s: {title}")
+            tab.activate("#cupboard")
+            press = tab.evaluate(RUMMAGE)
+            tab.activate(".cupboard footer button")
+            slowest = max(slowest, seconds, press)
+            print(f"{seconds:.2f} s, and up to {press:.2f} s in the cupboard: {title}")
     return 1 if slowest > LIMIT_SECONDS else 0
 
 
