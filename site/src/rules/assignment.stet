@@ -51,10 +51,34 @@ pub fn assign(glasses: [Glass], notes: [Note]) -> List<Int>? {
 // The same, for notes that may have lines already, on the glasses at `homes`. It stays within the
 // water if it can. After that it leaves the most notes at home, and then takes the least water.
 pub fn reassign(glasses: [Glass], notes: [Note], homes: [Int?]) -> List<Int>? {
-  require homes.size == notes.size
+  proved require homes.size == notes.size
+  claim terminates
+  claim never panics
+  claim if result is some(places) { is_assignment(glasses, notes, places) }
+  claim every other: List<Int> {
+    if is_assignment(glasses, notes, other) {
+      result is some(places)
+        and is_as_gentle(
+          drops_needed(glasses, notes, places),
+          at_home(homes, places),
+          drops_needed(glasses, notes, other),
+          at_home(homes, other),
+        )
+    }
+  }
 
   drafts = search(glasses, notes, homes)
   drafts.min_by(draft => (draft.drops > total_drops, -draft.at_home, draft.drops))?.places
+}
+
+pub spec fn at_home(homes: [Int?], places: [Int]) -> Int {
+  range_list(0, homes.size)
+    .sum(i => if homes[i] is some(home) and home == places[i] { 1 } else { 0 })
+}
+
+pub spec fn is_as_gentle(drops: Int, kept: Int, other_drops: Int, other_kept: Int) -> Bool {
+  if (drops <= 750) != (other_drops <= 750) { return drops <= 750 }
+  kept > other_kept or (kept == other_kept and drops <= other_drops)
 }
 
 // For each number of notes that can be left at home, finds the assignment with the least water.
@@ -63,10 +87,26 @@ pub fn reassign(glasses: [Glass], notes: [Note], homes: [Int?]) -> List<Int>? {
 // served. If the glasses go from low to high, only a few notes are in doubt at once, so the drafts
 // are few.
 fn search(glasses: [Glass], notes: [Note], homes: [Int?]) -> List<Draft> {
+  proved require homes.size == notes.size
+  claim every draft in result {
+    is_assignment(glasses, notes, draft.places)
+      and draft.drops == drops_needed(glasses, notes, draft.places)
+      and draft.at_home == at_home(homes, draft.places)
+  }
+
+  claim every other: List<Int> {
+    if is_assignment(glasses, notes, other) {
+      any draft in result {
+        draft.drops <= drops_needed(glasses, notes, other)
+          and draft.at_home == at_home(homes, other)
+      }
+    }
+  }
+
   var drafts: List<Draft> = [Draft { drops: 0, places: List.filled(notes.size, no_glass) }]
   for place in 0..glasses.size {
-    invariant every draft in drafts { is_draft(glasses, notes, draft, place) }
-    invariant misses_nothing(glasses, notes, drafts, place)
+    invariant every draft in drafts { is_draft(glasses, notes, homes, draft, place) }
+    invariant misses_nothing(glasses, notes, homes, drafts, place)
 
     drafts = thriftiest(ways_on(glasses, notes, homes, drafts, place))
     if drafts.is_empty() { return [] }
@@ -75,6 +115,7 @@ fn search(glasses: [Glass], notes: [Note], homes: [Int?]) -> List<Draft> {
   prove every places: List<Int> {
     if is_assignment(glasses, notes, places) {
       drops_before(glasses, notes, places, glasses.size) == drops_needed(glasses, notes, places)
+        and at_home_before(homes, places, glasses.size) == at_home(homes, places)
     }
   } by {
     all_the_drops_are_counted(glasses, notes, places)
@@ -106,18 +147,18 @@ fn ways_on(
   drafts: [Draft],
   place: Int,
 ) -> List<Draft> {
-  proved require 0 <= place < glasses.size
-  proved require every draft in drafts { is_draft(glasses, notes, draft, place) }
-  proved require misses_nothing(glasses, notes, drafts, place)
-  claim every way in result { is_draft(glasses, notes, way, place + 1) }
-  claim misses_nothing(glasses, notes, result, place + 1)
+  proved require 0 <= place < glasses.size and homes.size == notes.size
+  proved require every draft in drafts { is_draft(glasses, notes, homes, draft, place) }
+  proved require misses_nothing(glasses, notes, homes, drafts, place)
+  claim every way in result { is_draft(glasses, notes, homes, way, place + 1) }
+  claim misses_nothing(glasses, notes, homes, result, place + 1)
 
   var ways: List<Draft> = drafts
   for i, note in notes {
-    invariant every way in ways { is_draft(glasses, notes, way, place + 1) }
+    invariant every way in ways { is_draft(glasses, notes, homes, way, place + 1) }
     invariant every other: List<Int> {
       if is_assignment(glasses, notes, other) and not other[i..].has(place) {
-        any way in ways { keeps_up(glasses, notes, way, other, place + 1) }
+        any way in ways { keeps_up(glasses, notes, homes, way, other, place + 1) }
       }
     }
 
@@ -128,7 +169,8 @@ fn ways_on(
   can_wait = notes.map(note => glasses[place + 1..].any(glass => glass.reaches(note)))
   prove every other: List<Int> {
     every way in ways {
-      if is_assignment(glasses, notes, other) and keeps_up(glasses, notes, way, other, place + 1) {
+      if is_assignment(glasses, notes, other)
+          and keeps_up(glasses, notes, homes, way, other, place + 1) {
         way.leaves_only(can_wait)
       }
     }
@@ -164,24 +206,27 @@ fn giving(
 ) -> List<Draft> {
   proved require 0 <= place < glasses.size
     and 0 <= i < notes.size
+    and homes.size == notes.size
     and glasses[place].reaches(notes[i])
-  proved require every draft in drafts { is_draft(glasses, notes, draft, place) }
-  proved require misses_nothing(glasses, notes, drafts, place)
-  claim every way in result { is_draft(glasses, notes, way, place + 1) }
+  proved require every draft in drafts { is_draft(glasses, notes, homes, draft, place) }
+  proved require misses_nothing(glasses, notes, homes, drafts, place)
+  claim every way in result { is_draft(glasses, notes, homes, way, place + 1) }
   claim every other: List<Int> {
     if is_assignment(glasses, notes, other) and other[i] == place {
-      any way in result { keeps_up(glasses, notes, way, other, place + 1) }
+      any way in result { keeps_up(glasses, notes, homes, way, other, place + 1) }
     }
   }
 
   line = glasses[place].fill_line(notes[i])
   var ways = List<Draft>()
   for at, draft in drafts {
-    invariant every way in ways { is_draft(glasses, notes, way, place + 1) }
+    invariant every way in ways { is_draft(glasses, notes, homes, way, place + 1) }
     invariant every seen in drafts[..at] {
       if seen.places[i] == no_glass {
         any way in ways {
-          way.places == seen.places.with_item_at(i, place) and way.drops == seen.drops + line
+          way.places == seen.places.with_item_at(i, place)
+            and way.drops == seen.drops + line
+            and way.at_home == seen.at_home + one_if_home(homes[i], place, place + 1)
         }
       }
     }
@@ -190,16 +235,17 @@ fn giving(
     var way = Draft { ..draft, drops: draft.drops + line }
     way.places[i] = place
     if homes[i] == place { way.at_home += 1 }
-    proof giving_makes_a_draft(glasses, notes, draft, way, place, i)
+    proof giving_makes_a_draft(glasses, notes, homes, draft, way, place, i)
     ways.push(way)
   }
 
   prove every other: List<Int> {
     if is_assignment(glasses, notes, other) and other[i] == place {
-      any way in ways { keeps_up(glasses, notes, way, other, place + 1) }
+      any way in ways { keeps_up(glasses, notes, homes, way, other, place + 1) }
     }
   } by {
     a_used_glass_adds_its_line(glasses, notes, other, i)
+    a_note_at_home_adds_one(glasses, notes, homes, other, i)
   }
 
   ways

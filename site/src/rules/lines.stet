@@ -62,6 +62,8 @@ fn with_spares(pieces: [Piece], notes: [Note], staying: [Piece?]) -> List<Piece?
 // Moves as few lines as it can, if that gives every note a glass or makes the water go round. It's
 // none if `patched` does as well.
 fn rescue(pieces: [Piece], notes: [Note], staying: [Piece?], patched: [Piece?]) -> List<Piece?>? {
+  require staying.size == notes.size
+
   is_complete = not patched.has(none)
   if is_complete and drops_for(notes, patched) <= total_drops { return none }
 
