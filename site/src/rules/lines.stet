@@ -1,11 +1,14 @@
 // The lines that she sees, which outlast a visit to the cupboard.
 import ./arrangement { place_of, plan_for }
-import ./assignment { reassign }
-import ./cupboard { Piece, glasses_of }
+import ./assignment { at_home, drops_needed, is_as_gentle, is_assignment, reassign }
+import ./cupboard { Piece, are_different, glasses_of, glassware }
 import ./pitch { Note }
-import ./plan { Part, Plan }
+import ./plan { Part, Plan, accounts_for, are_ranked, are_sound, is_fair, is_playable }
+import ./tabletop
 import ./tune { Tune }
 import ./water { total_drops }
+
+part proofs/lines
 
 // `notes` are the tune's, with the most played first, and `holders` has the glass for each of them.
 pub type Lines {
@@ -13,26 +16,149 @@ pub type Lines {
   pub readonly notes: List<Note>,
   pub readonly holders: List<Piece?>,
 }
+  claim are_different(@pieces) and are_held(@pieces, @notes, @holders)
+  claim wastes_no_glass(@pieces, @notes, @holders)
+  claim spoils_nothing(@pieces, @notes, @holders)
+
+// Each holder is on the table, reaches its note, and has no other.
+spec fn are_held(pieces: [Piece], notes: [Note], holders: [Piece?]) -> Bool {
+  holders.size == notes.size and every i, holder in holders {
+    if holder is some(piece) {
+      pieces.has(piece)
+        and piece.glass().reaches(notes[i])
+        and every earlier in 0..i { holders[earlier] != holder }
+    }
+  }
+}
+
+spec fn is_whole(pieces: [Piece], notes: [Note], holders: [Piece?]) -> Bool {
+  are_held(pieces, notes, holders) and not holders.has(none)
+}
+
+// No note goes without while a glass that reaches it is spare.
+spec fn wastes_no_glass(pieces: [Piece], notes: [Note], holders: [Piece?]) -> Bool {
+  every i, note in notes {
+    every piece in pieces {
+      if holders[i] is none and piece.glass().reaches(note) { holders.has(piece) }
+    }
+  }
+}
+
+// If every note could have a glass then it has, and if the water could go round then it does.
+spec fn spoils_nothing(pieces: [Piece], notes: [Note], holders: [Piece?]) -> Bool {
+  every other: List<Piece?> {
+    if is_whole(pieces, notes, other) {
+      not holders.has(none) and (water_in(notes, holders) <= 750 or water_in(notes, other) > 750)
+    }
+  }
+}
+
+spec fn water_in(notes: [Note], holders: [Piece?]) -> Int {
+  range_list(0, notes.size).sum(i => line_of(holders[i], notes[i]))
+}
+
+spec fn line_of(holder: Piece?, note: Note) -> Int {
+  if holder is some(piece) { piece.glass().fill_line(note) } else { 0 }
+}
+
+spec fn lines_kept(before: [Piece?], after: [Piece?]) -> Int {
+  range_list(0, before.size).sum(i => if before[i] == after[i] { 1 } else { 0 })
+}
+
+// Every note has a glass, and no other way to do that is kinder to the lines that she had.
+spec fn is_gentlest(pieces: [Piece], notes: [Note], before: [Piece?], after: [Piece?]) -> Bool {
+  is_whole(pieces, notes, after) and every other: List<Piece?> {
+    if is_whole(pieces, notes, other) {
+      is_as_gentle(
+        water_in(notes, after),
+        lines_kept(before, after),
+        water_in(notes, other),
+        lines_kept(before, other),
+      )
+    }
+  }
+}
 
 // Draws them all afresh, for the least water.
 pub fn Lines.new(pieces: [Piece], tune: Tune) -> Lines {
+  require tabletop.can_lay(pieces)
+  claim never panics
+  claim result.pieces == pieces and result.notes == tune.notes()
+  claim every i, note in result.notes {
+    match plan_for(pieces, tune).part_for(note) {
+      some(part) => result.holders[i] == pieces[part.place]
+      none => result.holders[i] is none
+    }
+  }
+
   plan = plan_for(pieces, tune)
   notes = tune.notes()
   holders = notes.map(note => plan.part_for(note).map(part => pieces[part.place]))
+  proof a_fresh_plan_makes_lines(pieces, plan, tune, notes, holders)
   Lines { pieces, notes, holders }
 }
 
 // The lines once the table has `pieces` on it. A glass that stays keeps its note, unless that would
 // spoil a tune that could be saved.
 pub fn Lines.kept_on(self, pieces: [Piece]) -> Lines {
+  require tabletop.can_lay(pieces)
+  spec fits = not @holders.has(none) and water_in(@notes, @holders) <= 750
+  spec only_spares_go = every holder in @holders {
+    if holder is some(piece) { pieces.has(piece) }
+  }
+
+  spec none_come_out = every piece in pieces { @pieces.has(piece) }
+  claim terminates
+  claim never panics
+  claim result.pieces == pieces and result.notes == @notes
+  claim if only_spares_go and (fits or none_come_out) { result.holders == @holders }
+  claim every i, holder in @holders {
+    if holder is some(piece) and pieces.has(piece) and result.holders[i] != holder {
+      is_gentlest(pieces, @notes, @holders, result.holders)
+    }
+  }
+
   staying = @holders.map(holder => still_out(pieces, holder))
+  prove if only_spares_go { staying == @holders }
+  prove if only_spares_go and (fits or none_come_out) {
+    wastes_no_glass(pieces, @notes, @holders) and spoils_nothing(pieces, @notes, @holders)
+  }
+
   patched = with_spares(pieces, @notes, staying)
-  Lines { pieces, notes: @notes, holders: rescue(pieces, @notes, staying, patched) else patched }
+  Lines { pieces, notes: @notes, holders: rescue(pieces, @notes, @holders, patched) else patched }
 }
 
 pub fn Lines.plan(self) -> Plan {
+  claim never panics
+  claim are_sound(glassware(@pieces), result.parts)
+  claim is_permutation(result.notes() + result.left_out, @notes)
+  claim result.drops == water_in(@notes, @holders)
+  claim every part in result.parts { @holders.has(@pieces[part.place]) }
+  claim result.left_out.is_empty() == not @holders.has(none)
+  claim every i, note in @notes {
+    if @holders[i] is some(piece) {
+      any part in result.parts { part.note == note and @pieces[part.place] == piece }
+    } else {
+      result.left_out.has(note)
+    }
+  }
+
   var parts = List<Part>(), left_out = List<Note>()
   for i, note in @notes {
+    invariant are_sound(glassware(@pieces), parts)
+    invariant every part in parts { @holders[..i].has(@pieces[part.place]) }
+    invariant is_permutation(parts.map(part => part.note) + left_out, @notes[..i])
+    invariant left_out.is_empty() == not @holders[..i].has(none)
+    invariant parts.sum(part => part.line)
+      == range_list(0, i).sum(j => line_of(@holders[j], @notes[j]))
+    invariant every j in 0..i {
+      if @holders[j] is some(piece) {
+        any part in parts { part.note == @notes[j] and @pieces[part.place] == piece }
+      } else {
+        left_out.has(@notes[j])
+      }
+    }
+
     if @holders[i] is some(piece) {
       parts.push(Part { note, place: place_of(@pieces, piece), line: line_on(piece, note) })
     } else {
@@ -43,12 +169,33 @@ pub fn Lines.plan(self) -> Plan {
   Plan.from_parts(parts, left_out)
 }
 
+pub proof fn warns_just_when_the_tune_does_not_fit(lines: Lines) {
+  claim (lines.plan().trouble(glasses_of(lines.pieces)) is none)
+    == is_playable(glassware(lines.pieces), lines.notes)
+
+  (pieces, notes, holders) = (lines.pieces, lines.notes, lines.holders)
+  if not holders.has(none) { holders_make_an_assignment(pieces, notes, holders) }
+  prove every places: List<Int> {
+    if is_assignment(glassware(pieces), notes, places)
+        and drops_needed(glassware(pieces), notes, places) <= 750 {
+      not holders.has(none) and water_in(notes, holders) <= 750
+    }
+  } by {
+    an_assignment_makes_holders(pieces, notes, places)
+  }
+}
+
 fn still_out(pieces: [Piece], holder: Piece?) -> Piece? {
   if pieces.has(try holder) { holder } else { none }
 }
 
 // Each note that has no glass, in turn, gets the spare one that takes the least water for it.
 fn with_spares(pieces: [Piece], notes: [Note], staying: [Piece?]) -> List<Piece?> {
+  proved require are_held(pieces, notes, staying)
+  claim are_held(pieces, notes, result) and wastes_no_glass(pieces, notes, result)
+  claim every i, holder in staying { holder is none or result[i] == holder }
+  claim if wastes_no_glass(pieces, notes, staying) { result == staying }
+
   var holders: List<Piece?> = staying
   for i, note in notes {
     if holders[i] is not none { continue }
@@ -61,21 +208,36 @@ fn with_spares(pieces: [Piece], notes: [Note], staying: [Piece?]) -> List<Piece?
 
 // Moves as few lines as it can, if that gives every note a glass or makes the water go round. It's
 // none if `patched` does as well.
-fn rescue(pieces: [Piece], notes: [Note], staying: [Piece?], patched: [Piece?]) -> List<Piece?>? {
-  require staying.size == notes.size
+fn rescue(pieces: [Piece], notes: [Note], before: [Piece?], patched: [Piece?]) -> List<Piece?>? {
+  proved require before.size == notes.size and are_held(pieces, notes, patched)
+  claim if result is some(holders) { is_gentlest(pieces, notes, before, holders) }
+  claim if result is none { spoils_nothing(pieces, notes, patched) }
+  claim if spoils_nothing(pieces, notes, patched) { result is none }
 
   is_complete = not patched.has(none)
   if is_complete and drops_for(notes, patched) <= total_drops { return none }
 
   // In the cupboard's order, so that a tie doesn't depend on where the glasses stand.
   shelved = cupboard.shelved(pieces)
-  homes = staying.map(holder => shelved.find(try holder))
-  places = try reassign(glasses_of(shelved), notes, homes)
+  homes = before.map(holder => shelved.find(try holder))
+  found = reassign(glasses_of(shelved), notes, homes)
+  prove every other: List<Piece?> {
+    if is_whole(pieces, notes, other) { found is not none }
+  } by {
+    holders_make_an_assignment(shelved, notes, other)
+  }
+
+  places = try found
   holders = places.map(place => some(shelved[place]))
+  proof an_assignment_makes_holders(shelved, notes, places)
+  proof the_search_finds_the_gentlest(pieces, shelved, notes, before, homes, places, holders)
   if is_complete and drops_for(notes, holders) > total_drops { none } else { holders }
 }
 
 fn drops_for(notes: [Note], holders: [Piece?]) -> Int {
+  proved require holders.size == notes.size
+  claim result == water_in(notes, holders)
+
   var drops = 0
   for i, note in notes {
     if holders[i] is some(piece) { drops += line_on(piece, note) }

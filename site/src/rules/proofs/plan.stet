@@ -1,7 +1,7 @@
 part of plan
 
 // This is what `Tune.notes` claims.
-spec fn are_ranked(tune: Tune, notes: [Note]) -> Bool {
+pub spec fn are_ranked(tune: Tune, notes: [Note]) -> Bool {
   (every note: Note { notes.has(note) == (tune.times_played(note) > 0) })
     and every i, note in notes {
       every earlier in 0..i {
