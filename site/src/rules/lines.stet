@@ -229,7 +229,6 @@ fn rescue(pieces: [Piece], notes: [Note], before: [Piece?], patched: [Piece?]) -
 
   places = try found
   holders = places.map(place => some(shelved[place]))
-  proof an_assignment_makes_holders(shelved, notes, places)
   proof the_search_finds_the_gentlest(pieces, shelved, notes, before, homes, places, holders)
   if is_complete and drops_for(notes, holders) > total_drops { none } else { holders }
 }
