@@ -47,8 +47,8 @@ go by the lines that you see.
 - **The note of a glass that's put away** goes to the spare glass whose line for it takes the least
   water, and the earlier in the cupboard in a tie. If none reaches it, it's left out, however often it's
   played. Putting away a spare glass changes no line.
-- **Lines move only to save the tune.** Two older rules outrank those above. If these glasses can give
-  every note one, they do, as SPEC.md says. If they can do that within 750 drops, they do, so there's no
+- **Lines move only to save the tune.** Two older rules outrank those above. If these glasses can take
+  all the notes, they do, as SPEC.md says. If they can do that within 750 drops, they do, so there's no
   warning for a tune that fits. The page moves as few lines as that needs, and then takes the least water.
 - **All the lines are drawn afresh,** for the least water, when you pick another tune, save one or change
   the key, and by "Other glasses" and "Lay the table for this tune". They are too if another tab changes
@@ -56,7 +56,8 @@ go by the lines that you see.
 
 **A question for the owner:** is the third of these what you want? The ticket doesn't mention it. Put away
 the Honey tulip on a fresh page, and no spare glass reaches D5, so three other lines move to keep Twinkle
-whole.
+whole. Write `F4 A4 B4 D G`, which takes 751 drops, and bring out the Lime claret, and D5 moves to it so
+that the water goes round.
 
 ## What's proved
 
@@ -72,7 +73,7 @@ whole.
   at those two limits.
 - When glasses are brought out, put away, moved or laid for a tune, those that stay keep their water and
   new ones are empty. The jug has the rest of the 750 drops.
-- In whatever order the same glasses stand, each gets the same note and the same line.
+- In whatever order the same glasses stand, each gets the same note and line when they're drawn afresh.
 - A move takes a glass one place, and "Line them up" gives the order above. Both keep the same glasses.
 
 **The table that's offered**
@@ -81,7 +82,7 @@ whole.
 - The tune fits it, it has as many glasses as the tune has different notes, and no other table takes
   less water in that key.
 
-**The plan for a tune,** on any table
+**The plan for a tune,** when it's drawn afresh on any table
 - Each of the tune's notes either has one glass or is left out, and the plan has no other notes.
 - Each assigned note has its own glass, which can reach it, and is in tune when filled to its line.
   No other number of drops comes closer.
@@ -97,6 +98,16 @@ whole.
 - The key that's offered fits, and no nearer one does. It's the lower in a tie. If none is offered, none
   within two octaves of the written key fits.
 
+**Your lines,** after any number of changes to the table
+- They begin as that plan's.
+- If the tune fits, bringing out a glass changes no note or line. Nor does putting away a spare one, or
+  moving the glasses, whether it fits or not.
+- Each note has its own glass that reaches it, with the right line, or is left out. None is left out while
+  a spare glass reaches it.
+- If every note can have a glass, every note has one. There's a warning just when the tune doesn't fit.
+- If a glass that stays does lose its note, every note then has a glass, and no other way to do that moves
+  fewer lines, or as few with less water. If any way takes 750 drops or fewer, only those ways count.
+
 **"Pour for me"**
 - Each pour that it chooses takes a glass toward its line and not past it, or takes water from a
   spare glass. Those pours run out, however few drops go at a time.
@@ -107,8 +118,8 @@ whole.
   moves every note alike, and keeps the rhythm and the words.
 
 Reading a tune, transposing it, planning it, finding its warning, another key or a table, lining up,
-and pouring into a glass that's on the table never panic. The searches for a plan, a key and a table
-always end.
+keeping your lines and pouring into a glass that's on the table never panic. The searches for a plan, a
+key and a table always end.
 
 ### Where the proofs stop
 
@@ -131,13 +142,16 @@ table that's laid. A failed check is a panic.
 - That steady circling builds a tone, that it lingers, and that a dry finger squeaks.
 - That what's typed is read as the right notes and lengths, and that your tune and your draft are kept.
 - That of two notes that are played equally often, the first in the tune is served first.
+- Which note a glass takes as it comes out, and which spare takes the note of one that's put away. A slow
+  model checks both. Also which presses keep your lines, and which draw them afresh.
 - That "Pour for me" leaves a spare glass alone unless it needs the water, and that it pours what there
   is when there's too little.
 - Following you through the tune, and "Listen".
 - What a change to the table interrupts, whether the tune starts over, and that a tone stays with its
   glass.
 - That the table that's offered comes lined up, and that a move is refused only at the end of the row.
-- That no tune stalls the page. test/speed.py times four hard ones, of 200 notes each.
+- That no tune stalls the page. test/speed.py times four hard ones, of 200 notes each, and the cupboard
+  with each of them.
 - That each built-in song but Silent Night can be played on each of the 512 tables, in some key.
 - The sound. test/sound.py plays the built page in Chromium and measures its samples: each glass's
   pitch to a cent, its purity, its building and lingering, the squeak, clinks, drips, a whole tune,
