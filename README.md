@@ -176,8 +176,8 @@ table that's laid. A failed check is a panic.
 
 - An assignment counts as complete even if its lines take more than 750 drops. The page draws it,
   says that there's too little water, and offers the nearest key that fits, if any does.
-- If some notes can't have a glass, those that are played most get one first, and the rest are skipped.
-  The warning names them, unless the tune has more different notes than there are glasses.
+- If some notes can't have a glass, fresh lines go first to those that are played most, and the rest are
+  skipped. The warning names them, unless the tune has more different notes than there are glasses.
 - If a note takes the same water in two glasses, the one that's earlier in the cupboard gets it.
 - Any tune can be moved two octaves up or down, even where no glass reaches it.
 - A glass is in tune within 12 cents.
