@@ -15,8 +15,9 @@ It's written in Stet, whose pages are experimental. It has been tried only in Ch
 
     stet run --watch       # serves the page
     stet test              # some of the tests need Chromium
-    stet test --scripts    # also records the sound and times the page, with Python 3.10 or later
+    stet test --scripts    # also times the page, with Python 3.10 or later
     stet prove
+    stet build && SITE=site/tmp/site slow/sound.py    # records the sound, which takes over a minute
 
 ## Laying the table
 
@@ -153,7 +154,7 @@ table that's laid. A failed check is a panic.
 - That no tune stalls the page. test/speed.py times four hard ones, of 200 notes each, and the cupboard
   with each of them.
 - That each built-in song but Silent Night can be played on each of the 512 tables, in some key.
-- The sound. test/sound.py plays the built page in Chromium and measures its samples: each glass's
+- The sound. slow/sound.py plays the built page in Chromium and measures its samples: each glass's
   pitch to a cent, its purity, its building and lingering, the squeak, clinks, drips, a whole tune,
   muting, a glass that's moved or put away, and twelve glasses without clipping. It renders them into a
   buffer, on a simulated clock, so it can't notice a real speaker's dropouts, or whether the sound is

@@ -1,11 +1,12 @@
 #!/usr/bin/env python3
-"""Checks the samples that the built page puts out. `stet test --scripts` runs this."""
+"""Checks the samples that the built page puts out. README.md says how to run this."""
 import math
 import os
 import signal
 import sys
 
 sys.dont_write_bytecode = True
+sys.path.insert(0, os.path.join(os.path.dirname(__file__), "..", "test"))
 import studio
 
 # Worked out by hand from the cupboard's table, for glasses that are a quarter full.
