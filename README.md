@@ -48,9 +48,10 @@ go by the lines that you see.
 - **The note of a glass that's put away** goes to the spare glass whose line for it takes the least
   water, and the earlier in the cupboard in a tie. If none reaches it, it's left out, however often it's
   played. Putting away a spare glass changes no line.
-- **Lines move only to save the tune.** Two older rules outrank those above. If these glasses can take
-  all the notes, they do, as SPEC.md says. If they can do that within 750 drops, they do, so there's no
-  warning for a tune that fits. The page moves as few lines as that needs, and then takes the least water.
+- **Lines move only to give every note a glass, or to make the water go round.** Two older rules outrank
+  those above. If these glasses can take all the notes, they do, as SPEC.md says, even if there's then too
+  little water. If they can do that within 750 drops, they do, so there's no warning for a tune that fits.
+  The page moves as few lines as that needs, and then takes the least water.
 - **All the lines are drawn afresh,** for the least water, when you pick another tune, save one or change
   the key, and by "Other glasses" and "Lay the table for this tune". They are too if another tab changes
   the tune that you're on.
@@ -61,6 +62,9 @@ whole. Write `F4 A4 B4 D G`, which takes 751 drops, and bring out the Lime clare
 that the water goes round.
 
 ## What's proved
+
+A tune *fits* a table if every note can have a glass of its own, with lines that take no more than 750
+drops in all.
 
 **Water**
 - It's counted in whole drops, and the jug and the glasses always hold 750 between them. Nothing
@@ -75,7 +79,8 @@ that the water goes round.
 - When glasses are brought out, put away, moved or laid for a tune, those that stay keep their water and
   new ones are empty. The jug has the rest of the 750 drops.
 - In whatever order the same glasses stand, each gets the same note and line when they're drawn afresh.
-- A move takes a glass one place, and "Line them up" gives the order above. Both keep the same glasses.
+- A move takes a glass one place. "Line them up" puts the lowest note on the left, and the spare glasses
+  last, as they stood. Both keep the same glasses.
 
 **The table that's offered**
 - If any table of one to twelve glasses fits the tune in any allowed key, one is offered. It's in the
@@ -91,13 +96,8 @@ that the water goes round.
 - Otherwise the notes are served in turn, the most played first, and one is left out only if there's
   no way to give glasses to it and to those served before it. So every glass that reaches a left-out
   note has a note that's played at least as often.
-- The plan's count of drops is the sum of its lines, and no other assignment of the notes that it
-  serves has lines that take less.
-- A tune *fits* if every note can have a glass, with lines that take no more than 750 drops. There's a
-  warning just when it doesn't. The warning has every left-out note, each with its true reason, and
-  says whether the lines take too much water.
-- The key that's offered fits, and no nearer one does. It's the lower in a tie. If none is offered, none
-  within two octaves of the written key fits.
+- The plan's count of drops is the sum of its lines. No other way to give glasses to the same notes
+  takes less.
 
 **Your lines,** after any number of changes to the table
 - They begin as that plan's.
@@ -105,9 +105,20 @@ that the water goes round.
   moving the glasses, whether it fits or not.
 - Each note has its own glass that reaches it, with the right line, or is left out. None is left out while
   a spare glass reaches it.
-- If every note can have a glass, every note has one. There's a warning just when the tune doesn't fit.
-- If a glass that stays does lose its note, every note then has a glass, and no other way to do that moves
-  fewer lines, or as few with less water. If any way takes 750 drops or fewer, only those ways count.
+- If every note can have a glass, every note has one.
+- A glass that stays loses its note only in a change that leaves every note with a glass. That change
+  keeps within 750 drops if any can. After that it moves the fewest lines, and then takes the least water.
+- Only fresh lines are sure to take the least water, and to favor the most played notes. If the notes
+  can't all have a glass, your lines may skip more of them than fresh ones would, or run short of water
+  where fresh ones wouldn't.
+
+**The warning,** for fresh lines and for yours
+- There's one just when the tune doesn't fit, and it says whether the lines take too much water.
+- It knows every left-out note, and whether any glass on the table reaches it. Its words are only tested.
+  It names no notes if the tune has more different ones than there are glasses. When it says that a glass
+  is "needed", that glass has another note, which fresh lines might put elsewhere.
+- The tune fits in the key that's offered, and in no nearer one. It's the lower in a tie. If none is
+  offered, the tune fits in no key within two octaves of the written one.
 
 **"Pour for me"**
 - Each pour that it chooses takes a glass toward its line and not past it, or takes water from a
@@ -150,7 +161,8 @@ table that's laid. A failed check is a panic.
 - Following you through the tune, and "Listen".
 - What a change to the table interrupts, whether the tune starts over, and that a tone stays with its
   glass.
-- That the table that's offered comes lined up, and that a move is refused only at the end of the row.
+- That the table that's offered comes lined up. That a move only swaps a glass with its neighbor, and is
+  refused only at the end of the row.
 - That no tune stalls the page. test/speed.py times four hard ones, of 200 notes each, and the cupboard
   with each of them.
 - That each built-in song but Silent Night can be played on each of the 512 tables, in some key.
