@@ -35,3 +35,51 @@ Each of these follows the ticket or README.md, but could hurt a player. Each beg
    Should lines move here, as they do for a whole tune?
 4. **The most played note can be the one that's skipped.** Write `D6 D6 D6 D6 E6`, bring out the Plum
    sherry, and put it away. The Rose cordial had D6 and now keeps E6, so four of the five notes are skipped.
+
+## 2027-01-08, a second look
+
+**Two bugs, both in how a press is taken.** Neither loses water, lines or a tune. The first review covered
+the rules and the cupboard, so this one tried the rest, on the built page in Chromium, with a real clock and
+a real AudioContext. Phones were emulated.
+
+### Bugs
+
+1. **On a touch screen, her first stroke is silent for as long as she keeps it up.**
+   - Input: open a fresh page on a phone (390 by 844), and touch nothing else. Do as it says: "Press on a
+     rim, and circle it steadily until it sings." Circle the Amber goblet once a second, without lifting.
+   - Right answer: the glass sings, since SPEC.md says that steady circling builds a tone. If the browser
+     allows no sound yet, the page should say what she has to do first, and not ask her to keep going.
+   - What it did: the glass glowed and the page said "That’s it. Keep it steady.", but there was no sound in
+     36 seconds. By then her finger was drying, and the squeak was drawn but not heard. The sound began only
+     when she lifted her finger. Holding + as the first touch is silent too. With a mouse, or after a tap on
+     the title, the same stroke sings. README.md doesn't mention this.
+2. **A card's tip takes the clicks on the top third of its arrows.** This one is small.
+   - Input: on a fresh page at 1280 by 800, rest the mouse for a second on the Olive bell's right arrow,
+     5 pixels below the button's top edge, and click.
+   - Right answer: the Olive bell moves one place, as README.md says. It does if the click comes before the
+     tip appears, or lower on the button.
+   - What it did: the tip, "Olive bell, from …", covered the top 8 of the button's 24 pixels, and the glass
+     didn't move. A second click did nothing either.
+
+### For the owner to decide
+
+5. **A draft hides the text of her saved tune for good.** Write `E D C D | E E E-`. Open "Write a tune"
+   again, select the notes, type `g`, and press "Close". The saved tune still plays, but the dialog has only
+   `g`, even after a reload. To change one note of the saved tune, she has to type it all again from the
+   beads. README.md says that the draft is kept. Should there be a way to go back to what she saved?
+6. **With large text, "Mute" is off the side of a phone.** Set the browser's font size to 24, at 360 wide.
+   "Other glasses" is cut at the edge, "Mute" is wholly past it, and the page doesn't scroll sideways. The
+   ticket's seventh case holds at 16 and 18. Should it hold for larger text?
+
+### Tried, and found right
+
+- Two minutes of nine glasses at once, after eight changes of glasses. The sound kept pace with the clock,
+  didn't clip, and died away to nothing.
+- Tracing wide and narrow rims at an even pace, both ways, from 0.6 to 2 seconds a turn, and with the
+  processor slowed six times.
+- Leaving the page and coming back, with and without the browser's cache of pages, and while another tab
+  saved a tune.
+- Storage that's blocked, full, or cut short, and saving again afterward.
+- Editing at the start of a tune, undo, an input method, Enter in the title, and pasting 90,000 notes.
+- Holding a key as the button with the focus is disabled, and pressing keys with the cupboard open.
+- A phone on its side, a window of 320 by 200, dark mode and forced colors.
