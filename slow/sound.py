@@ -2,7 +2,6 @@
 """Checks the samples that the built page puts out. README.md says how to run this."""
 import math
 import os
-import signal
 import sys
 
 sys.dont_write_bytecode = True
@@ -207,20 +206,5 @@ def muting_silences_a_singing_glass_until_it_is_undone(open_tab):
     expect("the loudness when muted again", tape.at(3.5).loudness(), most=SILENCE)
 
 
-def main():
-    signal.signal(signal.SIGALRM, lambda *_: sys.exit("The page or Chromium has hung."))
-    failures = 0
-    with studio.serving(os.environ["SITE"]) as open_tab:
-        for run in checks:
-            signal.alarm(120)
-            title = run.__name__.replace("_", " ")
-            try:
-                run(open_tab)
-                print(f"ok: {title}")
-            except AssertionError as error:
-                failures += 1
-                print(f"FAILED: {title}: {error}")
-    return 1 if failures else 0
-
-
-sys.exit(main())
+with studio.serving(os.environ["SITE"]) as opener:
+    sys.exit(studio.run_checks(checks, opener))

@@ -1,4 +1,4 @@
-"""Plays the built page in Chromium, and records the sound that it makes."""
+"""Plays the built page in Chromium, and can record the sound that it makes."""
 import array
 import base64
 import contextlib
@@ -8,7 +8,9 @@ import json
 import os
 import pathlib
 import shutil
+import signal
 import subprocess
+import sys
 import tempfile
 import threading
 import time
@@ -68,17 +70,20 @@ class Chromium:
 
 
 class Tab:
-    """A fresh page, with room to record for `seconds`. Its time passes only in `wait`."""
+    """A fresh page on a real clock, in a window of `size`. `script` runs before the page does."""
 
-    def __init__(self, chromium, address, seconds):
+    def __init__(self, chromium, address, size=None, is_phone=False, font_size=16, script=""):
         target = chromium.call("Target.createTarget", url="about:blank")
         session = chromium.call("Target.attachToTarget", flatten=True, **target)["sessionId"]
         self.call = functools.partial(chromium.call, session=session)
-        recorder = pathlib.Path(__file__).with_name("recorder.js").read_text()
         self.call("Page.enable")
         self.call("Emulation.setFocusEmulationEnabled", enabled=True)
-        self.call("Page.addScriptToEvaluateOnNewDocument",
-                  source=f"{recorder}\nrecorder.seconds = {seconds}")
+        self.call("Emulation.setTouchEmulationEnabled", enabled=is_phone)
+        self.call("Page.setFontSizes", fontSizes={"standard": font_size})
+        if size:
+            self.call("Emulation.setDeviceMetricsOverride", width=size[0], height=size[1],
+                      deviceScaleFactor=1, mobile=is_phone)
+        self.call("Page.addScriptToEvaluateOnNewDocument", source=script)
         self.call("Page.navigate", url=address)
         while not self.evaluate("document.querySelector('main') !== null"):
             time.sleep(0.02)
@@ -88,8 +93,20 @@ class Tab:
                           returnByValue=True)
         return reply["result"].get("value")
 
-    def wait(self, seconds, has_frames=True):
-        self.evaluate(f"recorder.wait({seconds}, {json.dumps(has_frames)})")
+    def wait(self, seconds):
+        time.sleep(seconds)
+
+    def comes_true(self, expression):
+        """Waits for it, for long enough that a busy machine makes no difference."""
+        end = time.monotonic() + 10
+        while not self.evaluate(expression):
+            if time.monotonic() > end:
+                return False
+            time.sleep(0.02)
+        return True
+
+    def close(self):
+        self.call("Page.close")
 
     def send_key(self, kind, key):
         code = f"Digit{key}" if isinstance(key, int) else f"Key{key.upper()}"
@@ -133,9 +150,20 @@ class Tab:
         self.call("Input.dispatchTouchEvent", type="touchStart", touchPoints=[finger])
         self.call("Input.dispatchTouchEvent", type="touchEnd", touchPoints=[])
 
+
+class RecordedTab(Tab):
+    """A fresh page, with room to record for `seconds`. Its time passes only in `wait`."""
+
+    def __init__(self, chromium, address, seconds):
+        recorder = pathlib.Path(__file__).with_name("recorder.js").read_text()
+        super().__init__(chromium, address, script=f"{recorder}\nrecorder.seconds = {seconds}")
+
+    def wait(self, seconds, has_frames=True):
+        self.evaluate(f"recorder.wait({seconds}, {json.dumps(has_frames)})")
+
     def finish(self):
         tape = self.evaluate("recorder.finish()")
-        self.call("Page.close")
+        self.close()
         silence = bytes(4 * tape["lateBy"])
         channels = [array.array("f", silence + base64.b64decode(it)) for it in tape["channels"]]
         return Recording(tape["sampleRate"], channels)
@@ -147,11 +175,27 @@ class QuietFiles(http.server.SimpleHTTPRequestHandler):
 
 
 @contextlib.contextmanager
-def serving(site):
-    """Serves the built site, and gives a function that opens it in a new Tab."""
+def serving(site, kind=RecordedTab):
+    """Serves the built site, and gives a function that opens it in a new tab of this kind."""
     files = functools.partial(QuietFiles, directory=site)
     with (http.server.ThreadingHTTPServer(("127.0.0.1", 0), files) as server,
           tempfile.TemporaryDirectory(ignore_cleanup_errors=True) as profile,
           contextlib.closing(Chromium(profile)) as chromium):
         threading.Thread(target=server.serve_forever, daemon=True).start()
-        yield functools.partial(Tab, chromium, f"http://127.0.0.1:{server.server_port}/")
+        yield functools.partial(kind, chromium, f"http://127.0.0.1:{server.server_port}/")
+
+
+def run_checks(checks, open_tab):
+    """Runs each with a function that opens a tab, and gives the script's exit code."""
+    signal.signal(signal.SIGALRM, lambda *_: sys.exit("The page or Chromium has hung."))
+    failures = 0
+    for run in checks:
+        signal.alarm(120)
+        title = run.__name__.replace("_", " ")
+        try:
+            run(open_tab)
+            print(f"ok: {title}")
+        except AssertionError as error:
+            failures += 1
+            print(f"FAILED: {title}: {error}")
+    return 1 if failures else 0
