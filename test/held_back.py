@@ -38,9 +38,19 @@ SPY = """
   };
 """
 
+# A browser that holds the sound back whenever the test says so, as one may during a phone call.
+STRICT = """
+  let context, isHeld = true;
+  window.AudioContext = class extends AudioContext {
+    constructor() { super(); context = this; if (isHeld) this.suspend(); }
+    resume() { return isHeld ? new Promise(() => {}) : super.resume(); }
+  };
+  window.setHeld = held => (isHeld = held) ? context.suspend() : context.resume();
+"""
+
 
 def expect_advice(tab, words):
-    if not tab.comes_true(f"advice() === {json.dumps(words)}"):
+    if not tab.comes_true(f"advice().startsWith({json.dumps(words)})"):
         raise AssertionError(f"the advice is “{tab.evaluate('advice()')}”, and not “{words}”")
 
 
@@ -96,9 +106,70 @@ def a_first_stroke_with_a_mouse_is_heard(open_tab):
     tab.close()
 
 
+def hold_pour(tab, pointer):
+    pointer(tab, "Start", tab.middle_of('[aria-label="Pour into glass 9"]'))
+    assert tab.comes_true("document.querySelector('#glass-9 .drops').textContent === '90'")
+
+
+def whatever_she_is_doing_the_advice_follows_the_sound(open_tab):
+    # How she begins, what she's told with the sound on, and whether it's by a finger.
+    deeds = [
+        (lambda tab: finger(tab, "Start", tab.middle_of("#glass-2 .rim")), "Keep holding", True),
+        (lambda tab: mouse(tab, "Start", tab.middle_of("#glass-2 .rim")), "Keep holding", False),
+        (lambda tab: hold_pour(tab, finger), "That glass is full", True),
+        (lambda tab: hold_pour(tab, mouse), "That glass is full", False),
+        (lambda tab: tab.tap(".tools .primary"), "These glasses are out of tune", True),
+        (lambda tab: tab.key_down(2), STEADY, False),
+    ]
+
+    # A laptop may have a touch screen, and a tablet may have a mouse and keys.
+    for device in (PHONE, DESK):
+        for begin, usual, is_by_finger in deeds:
+            tab = open_tab(**device, script=SPY + STRICT)
+            expect_advice(tab, TAP if device is PHONE else BEGIN)
+            begin(tab)
+            silent = TAP if is_by_finger else BEGIN if usual == STEADY else usual
+            expect_advice(tab, silent)
+            assert STEADY not in tab.evaluate("[...said]"), "a silent stroke was praised"
+            for is_held in (False, True):
+                tab.evaluate(f"setHeld({json.dumps(is_held)})")
+                expect_advice(tab, silent if is_held else usual)
+            tab.close()
+
+
+def a_tap_anywhere_does_turn_on_the_sound(open_tab):
+    for target in ("h1", ".advice", "#jug", ".melody", "#cupboard", '[aria-label="Start over"]'):
+        tab = open_tab(**PHONE, script=SPY)
+        expect_advice(tab, TAP)
+        tab.tap(target)
+        expect_advice(tab, BEGIN)
+        tab.close()
+
+
+def no_tap_is_asked_for_if_the_sound_is_allowed_already_or_there_is_none(open_tab):
+    tab = open_tab(**PHONE, script=SPY)
+    tab.tap("h1")
+    expect_advice(tab, BEGIN)
+
+    # Chromium remembers the tap as she goes to another address on the same site.
+    tab.evaluate("location.search = 'again'")
+    is_on = "location.search === '?again' && window.ear?.context.state === 'running'"
+    assert tab.comes_true(is_on), "the page didn't find that the sound is allowed"
+    expect_advice(tab, BEGIN)
+    tab.close()
+
+    tab = open_tab(**PHONE, script=SPY + "delete window.AudioContext")
+    assert circle_goblet(tab, finger, 15, until=f"advice() === {json.dumps(STEADY)}")
+    assert TAP not in tab.evaluate("[...said]"), "she was asked to tap"
+    tab.close()
+
+
 CHECKS = [
     a_first_stroke_on_a_phone_asks_for_a_tap_and_the_next_is_heard,
     a_first_stroke_with_a_mouse_is_heard,
+    whatever_she_is_doing_the_advice_follows_the_sound,
+    a_tap_anywhere_does_turn_on_the_sound,
+    no_tap_is_asked_for_if_the_sound_is_allowed_already_or_there_is_none,
 ]
 
 with studio.serving(os.environ["SITE"], studio.Tab) as opener:
