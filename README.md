@@ -5,6 +5,8 @@ Tune the glasses for a song, and play it on their rims. The page synthesizes all
 
 - **Play** by pressing on a glass and circling its rim, about once a second. Or hold its key.
   A tap gives a clink.
+- **On a touch screen, tap first.** While the browser holds the sound back, the advice is "Tap anywhere to
+  turn on the sound." After a mouse or a key it's the usual advice, but a silent stroke is never praised.
 - **Wet your finger** in the bowl, or with the 0 key, when it starts to squeak.
 - **Pick a tune,** or write your own. Each note gets a glass, and that glass gets a fill line.
 - **Pour** by holding + or − under a glass. A click moves one drop, and a stream hesitates on the
@@ -15,7 +17,7 @@ It's written in Stet, whose pages are experimental. It has been tried only in Ch
 
     stet run --watch       # serves the page
     stet test              # some of the tests need Chromium
-    stet test --scripts    # also times the page, with Python 3.10 or later
+    stet test --scripts    # also checks the built page, with Python 3.10 or later
     stet prove
     stet build && SITE=site/tmp/site slow/sound.py    # records the sound, which takes over a minute
 
@@ -152,6 +154,8 @@ table that's laid. A failed check is a panic.
 - All that the page shows, including the counts of drops, the warnings' words, and where the lines and
   the water are drawn.
 - That steady circling builds a tone, that it lingers, and that a dry finger squeaks.
+- That the advice follows the browser as it holds the sound back. test/held_back.py tries that by finger,
+  mouse and key, with Chromium's real audio, on an emulated phone.
 - That what's typed is read as the right notes and lengths, and that your tune and your draft are kept.
 - That of two notes that are played equally often, the first in the tune is served first.
 - Which note a glass takes as it comes out, and which spare takes the note of one that's put away. A slow

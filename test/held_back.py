@@ -132,7 +132,8 @@ def whatever_she_is_doing_the_advice_follows_the_sound(open_tab):
             expect_advice(tab, silent)
             assert STEADY not in tab.evaluate("[...said]"), "a silent stroke was praised"
             for is_held in (False, True):
-                tab.evaluate(f"setHeld({json.dumps(is_held)})")
+                tab.call("Runtime.evaluate", userGesture=True,
+                         expression=f"setHeld({json.dumps(is_held)})")
                 expect_advice(tab, silent if is_held else usual)
             tab.close()
 

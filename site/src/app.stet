@@ -7,6 +7,7 @@ import ./sound/web_speaker { WebSpeaker }
 import ./state/arranging
 import ./state/dinner
 import ./state/playing
+import ./state/waking
 import ./views/advice { Advice }
 import ./views/finger_bowl { FingerBowl }
 import ./views/place { Table }
@@ -19,7 +20,7 @@ view Page() {
   <main
     class="room dark"
     // A mouse may start the sound as it's pressed, but a finger only as it's lifted.
-    on.pointerdown={Speaker.wake()}
+    on.pointerdown={waking.press(is_touch: event.touch or event.pen)}
     on.pointerup={Speaker.wake()}
     // A screen reader may send only a click.
     on.click={Speaker.wake()}
@@ -92,7 +93,7 @@ view KeysHint() {
 }
 
 fn press_key(event: KeyEvent) {
-  Speaker.wake()
+  waking.press()
   if event.ctrl or event.alt or event.meta { return }
   number = number_on_key(event) else number_for_letter(event, dinner.pieces.size) else return
 

@@ -8,6 +8,9 @@ var room: Room? = none
 var singers = Map<Piece, Singer>()
 var chimes = Map<Piece, Chime>()
 
+// True while the sound has been asked for, and the browser isn't playing it.
+pub var is_held_back = false
+
 pub data WebSpeaker {}
 
 pub WebSpeaker is Speaker {
@@ -41,6 +44,17 @@ action start() {
   if @room is none and window.supports("AudioContext") { @room = Room() }
   context = @room?.context else return
   await context.resume() catch e { Log.line("The sound couldn't be started: {e}") }
+}
+
+// A browser may also take the sound away again, as for a phone call.
+task follow_the_browser {
+  run while @room is not none
+
+  context = @room?.context else return
+  loop {
+    @is_held_back = context.state != :running
+    _ = await context.next_statechange()
+  }
 }
 
 fn singer_for(piece: Piece, pan: F64, hertz: F64) -> Singer? {

@@ -7,19 +7,26 @@ import ../state/playing
 import ../state/pouring
 import ../state/recital
 import ../state/song
+import ../state/waking
 
+const first_advice = "Press on a rim, and circle it steadily until it sings."
 const dry_finger = "Your finger is drying. Dip it in the bowl."
 
 pub view Advice() {
   <p class="advice" class.bravo={recital.is_finished} role="status">
     {
-      on_pouring()
+      on_silence()
+        else on_pouring()
         else on_listening()
         else on_finishing()
         else on_technique()
         else next_thing_to_do()
     }
   </p>
+}
+
+fn on_silence() -> Text? {
+  if waking.needs_a_tap { "Tap anywhere to turn on the sound." } else { none }
 }
 
 fn on_pouring() -> Text? {
@@ -56,7 +63,10 @@ fn on_listening() -> Text? {
 fn on_technique() -> Text? {
   finger = try playing.rims.fingers.last_where(it => it.owner != :ghost)
   if playing.rims.is_drying() { return dry_finger }
-  on_pace(finger.stroke.pace())
+  pace = finger.stroke.pace()
+
+  // Even after a mouse or a key, the sound may be slow to start, or be refused.
+  if pace == :steady and waking.is_held_back { first_advice } else { on_pace(pace) }
 }
 
 table on_pace(pace: Pace) -> Str {
@@ -69,10 +79,7 @@ table on_pace(pace: Pace) -> Str {
 
 fn next_thing_to_do() -> Text {
   if playing.rims.is_drying() { return dry_finger }
-  if not playing.has_made_a_tone {
-    return "Press on a rim, and circle it steadily until it sings."
-  }
-
+  if not playing.has_made_a_tone { return first_advice }
   on_tuning() else on_next_note() else "Try another key, or play whatever you like."
 }
 
