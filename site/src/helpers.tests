@@ -83,6 +83,17 @@ pub fn laid(tab: BrowserTab) -> List<Text> {
   })
 }
 
+// The note on each glass's line, from the left, and a dash for a spare glass.
+pub fn lines(tab: BrowserTab) -> Text {
+  notes = List.filled_by(tab.count(css(".instrument")), place => {
+    tab.texts(on_glass(place + 1, ".fill-line")).first() else "-"
+  })
+
+  notes.join(" ")
+}
+
+pub fn drops(tab: BrowserTab) -> Text { tab.texts(css(".drops")).join(" ") }
+
 pub fn in_jug(tab: BrowserTab) -> Int {
   tab.texts(css(".tally strong"))[0].to_int() else panic("that isn't a number")
 }

@@ -1,21 +1,10 @@
-import test_tabs { BrowserTab, css, open_tab, wait }
-import ./helpers { QuietSpeaker, in_jug, laid, on_glass, pour_to_lines, toggle, write }
+import test_tabs { css, open_tab, wait }
+import ./helpers { QuietSpeaker, drops, in_jug, laid, lines, on_glass, pour_to_lines, toggle, write }
 import ./sound/speaker { Speaker }
 
 with test_tabs, Speaker = QuietSpeaker {}
 
 const first_lines = "- C5 D5 E5 G5 F5 A5 - -"
-
-// The note on each glass's line, from the left, and a dash for a spare glass.
-fn lines(tab: BrowserTab) -> Text {
-  notes = List.filled_by(tab.count(css(".instrument")), place => {
-    tab.texts(on_glass(place + 1, ".fill-line")).first() else "-"
-  })
-
-  notes.join(" ")
-}
-
-fn drops(tab: BrowserTab) -> Text { tab.texts(css(".drops")).join(" ") }
 
 test "her glasses stay in tune as a spare one comes out and another is put away" {
   tab = open_tab("/")
