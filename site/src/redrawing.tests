@@ -1,5 +1,9 @@
+import random
 import test_tabs { BrowserTab, css, open_tab }
 import ./helpers { QuietSpeaker, laid, lines, pour_to_lines, toggle, write }
+import ./rules/cupboard { Piece }
+import ./rules/pitch { Note }
+import ./rules/tabletop { toggled }
 import ./sound/speaker { Speaker }
 
 with test_tabs, Speaker = QuietSpeaker {}
@@ -70,4 +74,54 @@ test "a glass that comes out spare may get a note by redrawing" {
   pour_to_lines(tab)
   expect lines(tab) == "- - - - - - - - E6 E♭6"
   expect laid(tab)[8..] == ["Rose cordial 20", "Plum sherry 26"]
+}
+
+// Tries every way of giving these notes a glass or none.
+fn fewest_skips(pieces: [Piece], notes: [Note]) -> Int {
+  note = notes.first() else return 0
+  rest = notes.filter(other => other != note)
+  var fewest = notes.size - rest.size + fewest_skips(pieces, rest)
+  for piece in pieces.filter(it => it.glass().reaches(note)) {
+    fewest = min(fewest, fewest_skips(pieces.filter(other => other != piece), rest))
+  }
+
+  fewest
+}
+
+// How many beads are skipped, and whether the water falls short.
+fn faults(tab: BrowserTab) -> (Int, Bool) {
+  (tab.count(css(".bead.left-out")), warning(tab).contains("drops, and there are only 750"))
+}
+
+// Opening a tab is slow, so this draws one long session. The low notes run short of water, and the
+// high ones of glasses.
+test "whatever she does at the cupboard, redrawing is offered just when it would help" {
+  set_time_limit(120s)
+  tab = open_tab("/")
+  var chance = random.new(1), pieces = cupboard.lay(0), gains = Set<(Bool, Bool)>()
+  for _ in 0..40 {
+    lowest = [65, 77][chance.below(2)]
+    notes: List<Note> = List.filled_by(8, _ => lowest + chance.below(12)) + [91]
+    write(tab, notes.map(note => pitch.name(note)).join(" "))
+    visited = List.filled_by(4, _ => Piece.all[chance.below(Piece.all.size)])
+    toggle(tab, visited)
+    for piece in visited { pieces = toggled(pieces, piece) else continue }
+
+    (hers, is_offered, said) = (faults(tab), tab.is_visible(redraw), warning(tab))
+    fewest = fewest_skips(pieces, notes)
+    expect is_offered or hers.0 == fewest
+    expect not (is_offered and said.contains("needed"))
+    if is_offered {
+      tab.click(redraw)
+    } else {
+      for key in ["A semitone higher", "A semitone lower"] { tab.click(key) }
+    }
+
+    fresh = faults(tab)
+    expect fresh.0 == fewest and is_offered == (fresh < hers) and not tab.is_visible(redraw)
+    gains.add((fresh.0 < hers.0, hers.1 and not fresh.1))
+  }
+
+  // It has met lines that were as good as any, that skipped too much, and that took too much water.
+  expect [(false, false), (true, false), (false, true)].all(gain => gains.has(gain))
 }
