@@ -34,7 +34,7 @@ It's written in Stet, whose pages are experimental. It has been tried only in Ch
 - **"Lay the table for this tune"** is in the warning whenever some twelve glasses or fewer would fit
   the tune, in some key. It takes the nearest such key, and the lower in a tie. It lays the glasses whose
   lines take the least water, lined up and with none spare, and leaves the pouring to you. If nothing
-  would fit, the warning says that the cupboard can't help.
+  would fit, the warning says "No table fits the whole tune".
 - **Any change to the table** stops "Listen" and any pour, and lifts every finger. A ringing glass takes
   its tone with it, and one that's put away falls silent. A press that's refused, or that lines up
   glasses that are in line already, interrupts nothing.
@@ -57,6 +57,11 @@ go by the lines that you see.
 - **All the lines are drawn afresh,** for the least water, when you pick another tune, save one or change
   the key, and by "Other glasses" and "Lay the table for this tune". They are too if another tab changes
   the tune that you're on.
+- **"Redraw the lines"** is in the warning just when fresh lines on these glasses would skip fewer of the
+  tune's notes, counting every repeat, or would skip as many and take at most 750 drops where yours take
+  more. The warning then calls no glass "needed", and says "G5 has no glass". Pressing it draws all the
+  lines afresh, stops "Listen" and any pour, and starts the tune over. The glasses, their order, their
+  water and the key stay, and no finger is lifted.
 
 **A question for the owner:** is the third of these what you want? The ticket doesn't mention it. Put away
 the Honey tulip on a fresh page, and no spare glass reaches D5, so three other lines move to keep Twinkle

@@ -1,5 +1,7 @@
 import test_tabs { css, open_tab, wait }
-import ./helpers { QuietSpeaker, drops, in_jug, laid, lines, on_glass, pour_to_lines, toggle, write }
+import ./helpers {
+  QuietSpeaker, drops, in_jug, laid, lines, on_glass, pour_to_lines, toggle, write,
+}
 import ./sound/speaker { Speaker }
 
 with test_tabs, Speaker = QuietSpeaker {}

@@ -87,11 +87,11 @@ test "laying the table lifts her finger, even if it lays the glasses that were t
 
 test "if no table would do, there's no offer, and the warning says so" {
   (notes, beginning, end) = each(
-    ("C2 C7", "No glass here can reach C2 or C7.", "The cupboard can’t help."),
+    ("C2 C7", "No glass here can reach C2 or C7.", "No table fits the whole tune."),
     (
       "C C# D D# E F F# G G# A A# B C6",
       "This tune has 13 different notes, and there are only 9 glasses.",
-      "The cupboard can’t help, since the table holds only twelve glasses.",
+      "No table fits the whole tune, since the table holds only twelve glasses.",
     ),
   )
   tab = open_tab("/")

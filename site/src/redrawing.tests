@@ -1,6 +1,6 @@
 import random
-import test_tabs { BrowserTab, css, open_tab }
-import ./helpers { QuietSpeaker, laid, lines, pour_to_lines, toggle, write }
+import test_tabs { BrowserTab, css, open_tab, wait }
+import ./helpers { QuietSpeaker, hold_key, laid, lines, pour_to_lines, toggle, write }
 import ./rules/cupboard { Piece }
 import ./rules/pitch { Note }
 import ./rules/tabletop { toggled }
@@ -76,6 +76,37 @@ test "a glass that comes out spare may get a note by redrawing" {
   expect laid(tab)[8..] == ["Rose cordial 20", "Plum sherry 26"]
 }
 
+test "several notes that have no glass are all named" {
+  tab = open_tab("/")
+  write(tab, "G A Eb6 E6 C2")
+  toggle(tab, [:teal_coupe, :jade_claret, :plum_sherry])
+  expect warning(tab).starts_with("No glass here can reach C2. G5 and E6 have no glass. No other")
+}
+
+test "redrawing stops Listen and any pour, starts the tune over, and keeps the table and the key" {
+  tab = open_tab("/")
+  tab.set_frame_rate(10)
+  write(tab, "Eb6 Db6 Db6 Db6 Eb6-------")
+  tab.click("A semitone higher")
+  toggle(tab, [:plum_sherry, :plum_sherry])
+  tab.click("Line them up")
+  pour_to_lines(tab)
+  hold_key(tab, "1", 900ms)
+  tab.click("Listen")
+  tab.focus("Pour into glass 2")
+  tab.key_down("enter")
+  wait(400ms)
+  expect tab.count(css(".played")) > 0 and tab.is_visible("Stop")
+  before = laid(tab)
+
+  // This leaves the focus where it is, as a second finger would.
+  tab.fire_event(redraw, "click")
+  wait(1s)
+  expect lines(tab) == "D6 - - - - - - - -" and laid(tab) == before
+  expect tab.count(css(".played")) == 0 and tab.is_visible("Listen")
+  expect tab.is_visible("1 semitone up")
+}
+
 // Tries every way of giving these notes a glass or none.
 fn fewest_skips(pieces: [Piece], notes: [Note]) -> Int {
   note = notes.first() else return 0
@@ -100,10 +131,10 @@ test "whatever she does at the cupboard, redrawing is offered just when it would
   tab = open_tab("/")
   var chance = random.new(1), pieces = cupboard.lay(0), gains = Set<(Bool, Bool)>()
   for _ in 0..40 {
-    lowest = [65, 77][chance.below(2)]
+    (lowest, shelf) = [(65, 0), (77, 8)][chance.below(2)]
     notes: List<Note> = List.filled_by(8, _ => lowest + chance.below(12)) + [91]
     write(tab, notes.map(note => pitch.name(note)).join(" "))
-    visited = List.filled_by(4, _ => Piece.all[chance.below(Piece.all.size)])
+    visited = List.filled_by(4, _ => Piece.all[shelf + chance.below(10)])
     toggle(tab, visited)
     for piece in visited { pieces = toggled(pieces, piece) else continue }
 

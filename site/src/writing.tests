@@ -51,12 +51,12 @@ test "the page says why a tune doesn't fit" {
     (
       "C2 D2 C7",
       "No glass here can reach C2, D2 or C7. No other key suits these glasses either. "
-        + "The cupboard can’t help.",
+        + "No table fits the whole tune.",
     ),
     (
       "C D E C2 D2 E2 F2 G2 A2 B2",
       "This tune has 10 different notes, and there are only 9 glasses. No other key suits these glasses either. "
-        + "The cupboard can’t help.",
+        + "No table fits the whole tune.",
     ),
     (
       "C C# D D# E F F# G G# A",

@@ -185,6 +185,24 @@ pub proof fn warns_just_when_the_tune_does_not_fit(lines: Lines) {
   }
 }
 
+// Whether fresh lines would skip fewer of the tune's notes, or as many and make the water go round.
+pub fn Lines.are_worth_redrawing(self, tune: Tune) -> Bool {
+  require tabletop.can_lay(@pieces) and @notes == tune.notes()
+
+  faults = @faults(tune)
+  faults != (0, false) and Lines(@pieces, tune).faults(tune) < faults
+}
+
+// How many notes are skipped, counting every repeat, and whether the water falls short.
+fn Lines.faults(self, tune: Tune) -> (Int, Bool) {
+  var skips = 0
+  for i, note in @notes {
+    if @holders[i] is none { skips += tune.steps.count(step => step.note == note) }
+  }
+
+  (skips, drops_for(@notes, @holders) > total_drops)
+}
+
 fn still_out(pieces: [Piece], holder: Piece?) -> Piece? {
   if pieces.has(try holder) { holder } else { none }
 }

@@ -36,6 +36,14 @@ pub fn change_glasses() {
   song.draw_afresh()
 }
 
+// The glasses stay as they are, and so do her fingers.
+pub fn redraw_lines() {
+  listening.stop()
+  pouring.stop()
+  song.draw_afresh()
+  recital.start_over()
+}
+
 fn lay(take pieces: List<Piece>) {
   if pieces == dinner.pieces { return }
   song.keep_lines_on(pieces)

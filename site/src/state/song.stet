@@ -41,6 +41,7 @@ live drawn = match @kept {
 
 pub live plan = @drawn.plan()
 pub live trouble = @plan.trouble(dinner.glasses)
+pub live is_worth_redrawing = @kept is not none and @drawn.are_worth_redrawing(@tune)
 pub live better_shift = nearest_shift(dinner.glasses, @written, @shift)
 pub live offer = offer_for(@written, @shift)
 

@@ -109,8 +109,11 @@ view Warning(trouble: Trouble) {
         glasses = if dinner.pieces.size == 1 { "this glass" } else { "these glasses" }
         " No other key suits {glasses} either."
       }
-      if song.offer is none { " {excuse_the_cupboard()}" }
+      if song.offer is none { " {say_no_table_fits()}" }
     </p>
+    if song.is_worth_redrawing {
+      <button class="small" on.click={arranging.redraw_lines()}>"Redraw the lines"</button>
+    }
     if song.better_shift is some(shift) {
       <button class="small" on.click={song.transpose_to(shift)}>
         "Move it {describe_shift(shift - song.shift)}"
@@ -125,9 +128,9 @@ view Warning(trouble: Trouble) {
   </div>
 }
 
-fn excuse_the_cupboard() -> Text {
-  if song.tune.notes().size <= max_glasses { return "The cupboard can’t help." }
-  "The cupboard can’t help, since the table holds only twelve glasses."
+fn say_no_table_fits() -> Text {
+  if song.tune.notes().size <= max_glasses { return "No table fits the whole tune." }
+  "No table fits the whole tune, since the table holds only twelve glasses."
 }
 
 fn describe_shift(semitones: Int) -> Text {
@@ -154,20 +157,23 @@ fn reasons_for_skipping(trouble: Trouble) -> List<Text> {
 
   var reasons = List<Text>()
   if not trouble.out_of_reach.is_empty() {
-    reasons.push("No glass here can reach {names(trouble.out_of_reach)}.")
+    reasons.push("No glass here can reach {names(trouble.out_of_reach, "or")}.")
   }
 
-  if not trouble.crowded_out.is_empty() {
-    reasons.push(
-      "Every glass that reaches {names(trouble.crowded_out)} is needed for another note."
-    )
-  }
-
+  if not trouble.crowded_out.is_empty() { reasons.push(explain_crowding(trouble.crowded_out)) }
   reasons
 }
 
-fn names(notes: [Note]) -> Text {
+fn explain_crowding(notes: [Note]) -> Text {
+  if song.is_worth_redrawing {
+    return "{names(notes, "and")} {if notes.size == 1 { "has" } else { "have" }} no glass."
+  }
+
+  "Every glass that reaches {names(notes, "or")} is needed for another note."
+}
+
+fn names(notes: [Note], conjunction: Str) -> Text {
   var words = notes.map(note => pitch.name(note))
   last = words.pop() else ""
-  if words.is_empty() { last } else { "{words.join(", ")} or {last}" }
+  if words.is_empty() { last } else { "{words.join(", ")} {conjunction} {last}" }
 }
