@@ -63,11 +63,6 @@ go by the lines that you see.
   lines afresh, stops "Listen" and any pour, and starts the tune over. The glasses, their order, their
   water and the key stay, and no finger is lifted.
 
-**A question for the owner:** is the third of these what you want? The ticket doesn't mention it. Put away
-the Honey tulip on a fresh page, and no spare glass reaches D5, so three other lines move to keep Twinkle
-whole. Write `F4 A4 B4 D G`, which takes 751 drops, and bring out the Lime claret, and D5 moves to it so
-that the water goes round.
-
 ## What's proved
 
 A tune *fits* a table if every note can have a glass of its own, with lines that take no more than 750
@@ -185,6 +180,9 @@ table that's laid. A failed check is a panic.
 
 - A near miss on water isn't enough. `F4 A4 B4 D G` takes 751 drops on the first table, so it gets a
   warning, though all five glasses can be in tune with 750.
+- At the cupboard, lines move to keep a tune whole or within 750 drops, as few as will do, even if the
+  water then falls short. Put away the Honey tulip on a fresh page, and no spare glass reaches D5, so three
+  other lines move to keep Twinkle whole.
 - No note is skipped for lack of water. They all get lines, and "Pour for me" fills from the left. The
   tune then waits on an unfilled glass until you move water, or change the key or the glasses.
 - Saving a tune replaces your last one, and "Other glasses" discards your tuning. Neither asks first, or
