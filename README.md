@@ -98,6 +98,7 @@ drops in all.
 - Otherwise the notes are served in turn, the most played first, and one is left out only if there's
   no way to give glasses to it and to those served before it. So every glass that reaches a left-out
   note has a note that's played at least as often.
+- No other way of giving notes to these glasses skips fewer of the tune's notes, counting every repeat.
 - The plan's count of drops is the sum of its lines. No other way to give glasses to the same notes
   takes less.
 
@@ -113,12 +114,14 @@ drops in all.
 - Only fresh lines are sure to take the least water, and to favor the most played notes. If the notes
   can't all have a glass, your lines may skip more of them than fresh ones would, or run short of water
   where fresh ones wouldn't.
+- Redrawing is offered just when fresh lines would skip fewer notes, or as many and take at most 750 drops
+  where yours take more. There's then a warning to put it in. If it isn't offered, no way of giving notes
+  to these glasses skips fewer.
 
 **The warning,** for fresh lines and for yours
 - There's one just when the tune doesn't fit, and it says whether the lines take too much water.
 - It knows every left-out note, and whether any glass on the table reaches it. Its words are only tested.
-  It names no notes if the tune has more different ones than there are glasses. When it says that a glass
-  is "needed", that glass has another note, which fresh lines might put elsewhere.
+  It names no notes if the tune has more different ones than there are glasses.
 - The tune fits in the key that's offered, and in no nearer one. It's the lower in a tie. If none is
   offered, the tune fits in no key within two octaves of the written one.
 
@@ -132,8 +135,8 @@ drops in all.
   moves every note alike, and keeps the rhythm and the words.
 
 Reading a tune, transposing it, planning it, finding its warning, another key or a table, lining up,
-keeping your lines and pouring into a glass that's on the table never panic. The searches for a plan, a
-key and a table always end.
+keeping your lines, comparing them with fresh ones and pouring into a glass that's on the table never
+panic. The searches for a plan, a key and a table always end.
 
 ### Where the proofs stop
 
@@ -147,7 +150,7 @@ key and a table always end.
 
 Where the compiler can't prove them, the limits on a glass, a note, a shift and a table's number are
 checked when one is made. So are the place of a glass that's poured into or moved, and the limits on a
-table that's laid. A failed check is a panic.
+table that's laid, and that lines are compared for their own tune. A failed check is a panic.
 
 ## What's only tested
 
@@ -160,6 +163,8 @@ table that's laid. A failed check is a panic.
 - That of two notes that are played equally often, the first in the tune is served first.
 - Which note a glass takes as it comes out, and which spare takes the note of one that's put away. A slow
   model checks both. Also which presses keep your lines, and which draw them afresh.
+- That the page shows "Redraw the lines" when it's offered, calls no glass "needed" meanwhile, and does
+  what's said above when it's pressed.
 - That "Pour for me" leaves a spare glass alone unless it needs the water, and that it pours what there
   is when there's too little.
 - Following you through the tune, and "Listen".

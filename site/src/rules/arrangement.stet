@@ -4,6 +4,7 @@ import ./cupboard { Piece, are_different, glasses_of, glassware }
 import ./glass { Glass }
 import ./pitch { Note, highest_note }
 import ./plan { Plan, accounts_for, are_sound, is_fair, is_playable, takes_least_water }
+import ./serving { served }
 import ./tune { Tune }
 
 part proofs/arrangement
@@ -14,6 +15,7 @@ pub fn plan_for(pieces: [Piece], tune: Tune) -> Plan {
   claim terminates
   claim never panics
   claim accounts_for(result, tune)
+  claim result.notes() == served(glassware(cupboard.shelved(pieces)), tune.notes())
   claim if are_different(pieces) { is_best(glassware(pieces), result, tune.notes()) }
   claim if are_different(pieces) { is_fair(glassware(pieces), result, tune) }
   claim agree(

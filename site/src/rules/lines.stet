@@ -4,11 +4,13 @@ import ./assignment { at_home, drops_needed, is_as_gentle, is_assignment, reassi
 import ./cupboard { Piece, are_different, glasses_of, glassware }
 import ./pitch { Note }
 import ./plan { Part, Plan, accounts_for, are_ranked, are_sound, is_fair, is_playable }
+import ./serving { served }
 import ./tabletop
 import ./tune { Tune }
 import ./water { total_drops }
 
 part proofs/lines
+part proofs/skipping
 
 // `notes` are the tune's, with the most played first, and `holders` has the glass for each of them.
 pub type Lines {
@@ -65,6 +67,20 @@ spec fn lines_kept(before: [Piece?], after: [Piece?]) -> Int {
   range_list(0, before.size).sum(i => if before[i] == after[i] { 1 } else { 0 })
 }
 
+// How many of the tune's notes have no glass, counting every repeat.
+spec fn skipped(tune: Tune, notes: [Note], holders: [Piece?]) -> Int {
+  tune.steps.count(step => notes.find(step.note) is some(i) and holders[i] is none)
+}
+
+// No way of giving notes to these glasses skips fewer.
+spec fn skips_fewest(pieces: [Piece], tune: Tune, notes: [Note], holders: [Piece?]) -> Bool {
+  every other: List<Piece?> {
+    if are_held(pieces, notes, other) {
+      skipped(tune, notes, holders) <= skipped(tune, notes, other)
+    }
+  }
+}
+
 // Every note has a glass, and no other way to do that is kinder to the lines that she had.
 spec fn is_gentlest(pieces: [Piece], notes: [Note], before: [Piece?], after: [Piece?]) -> Bool {
   is_whole(pieces, notes, after) and every other: List<Piece?> {
@@ -84,6 +100,7 @@ pub fn Lines.new(pieces: [Piece], tune: Tune) -> Lines {
   require tabletop.can_lay(pieces)
   claim never panics
   claim result.pieces == pieces and result.notes == tune.notes()
+  claim skips_fewest(pieces, tune, result.notes, result.holders)
   claim every i, note in result.notes {
     match plan_for(pieces, tune).part_for(note) {
       some(part) => result.holders[i] == pieces[part.place]
@@ -95,6 +112,8 @@ pub fn Lines.new(pieces: [Piece], tune: Tune) -> Lines {
   notes = tune.notes()
   holders = notes.map(note => plan.part_for(note).map(part => pieces[part.place]))
   proof a_fresh_plan_makes_lines(pieces, plan, tune, notes, holders)
+  proof a_fresh_plan_serves_in_turn(pieces, cupboard.shelved(pieces), plan, notes, holders)
+  proof serving_in_turn_skips_fewest(pieces, tune, notes, holders)
   Lines { pieces, notes, holders }
 }
 
@@ -188,6 +207,18 @@ pub proof fn warns_just_when_the_tune_does_not_fit(lines: Lines) {
 // Whether fresh lines would skip fewer of the tune's notes, or as many and make the water go round.
 pub fn Lines.are_worth_redrawing(self, tune: Tune) -> Bool {
   require tabletop.can_lay(@pieces) and @notes == tune.notes()
+  claim never panics
+  claim if Lines.new(@pieces, tune) returns fresh {
+    result
+      == (skipped(tune, @notes, fresh.holders) < skipped(tune, @notes, @holders)
+        or (skipped(tune, @notes, fresh.holders) == skipped(tune, @notes, @holders)
+          and water_in(@notes, fresh.holders) <= 750 < water_in(@notes, @holders)))
+  }
+
+  claim result or skips_fewest(@pieces, tune, @notes, @holders)
+
+  // The offer is in the warning, so there has to be one.
+  claim if result { @plan().trouble(glasses_of(@pieces)) is not none }
 
   faults = @faults(tune)
   faults != (0, false) and Lines(@pieces, tune).faults(tune) < faults
@@ -195,11 +226,9 @@ pub fn Lines.are_worth_redrawing(self, tune: Tune) -> Bool {
 
 // How many notes are skipped, counting every repeat, and whether the water falls short.
 fn Lines.faults(self, tune: Tune) -> (Int, Bool) {
-  var skips = 0
-  for i, note in @notes {
-    if @holders[i] is none { skips += tune.steps.count(step => step.note == note) }
-  }
+  claim result == (skipped(tune, @notes, @holders), water_in(@notes, @holders) > 750)
 
+  skips = tune.steps.count(step => @notes.find(step.note) is some(i) and @holders[i] is none)
   (skips, drops_for(@notes, @holders) > total_drops)
 }
 

@@ -41,6 +41,23 @@ proof fn later_notes_change_nothing(glasses: [Glass], notes: [Note], at: Int) {
   }
 }
 
+// A note goes without only if it can't be assigned along with those that were served before it.
+pub proof fn had_its_turn(glasses: [Glass], notes: [Note], at: Int) {
+  require 0 <= at < notes.size and not served(glasses, notes).has(notes[at])
+  claim not can_be_assigned(glasses, served(glasses, notes[..at]) + [notes[at]])
+  claim every note in served(glasses, notes[..at]) { served(glasses, notes).has(note) }
+
+  later_notes_change_nothing(glasses, notes, at)
+  later_notes_change_nothing(glasses, notes, at + 1)
+}
+
+pub proof fn none_is_served_twice(glasses: [Glass], notes: [Note]) {
+  require notes.all_distinct(note => note)
+  claim served(glasses, notes).all_distinct(note => note)
+
+  if notes.size > 0 { none_is_served_twice(glasses, notes[..notes.size - 1]) }
+}
+
 // However the served notes are assigned, a glass that reaches an unserved one has gone to a note
 // that came before it.
 pub proof fn lost_to_an_earlier_note(
