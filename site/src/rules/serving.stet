@@ -46,9 +46,6 @@ pub proof fn had_its_turn(glasses: [Glass], notes: [Note], at: Int) {
   require 0 <= at < notes.size and not served(glasses, notes).has(notes[at])
   claim not can_be_assigned(glasses, served(glasses, notes[..at]) + [notes[at]])
   claim every note in served(glasses, notes[..at]) { served(glasses, notes).has(note) }
-
-  later_notes_change_nothing(glasses, notes, at)
-  later_notes_change_nothing(glasses, notes, at + 1)
 }
 
 pub proof fn none_is_served_twice(glasses: [Glass], notes: [Note]) {

@@ -70,7 +70,6 @@ proof fn held_notes_can_be_assigned(
   claim serving.can_be_assigned(glassware(pieces), wanted)
 
   theirs = wanted.map(note => holders[notes.find(note) else 0])
-  prove is_whole(pieces, wanted, theirs)
   holders_make_an_assignment(pieces, wanted, theirs)
 }
 
@@ -99,7 +98,8 @@ proof fn no_way_holds_more(
 
   if held(other, end).first_where(i => not ours.has(other[i])) is some(at) {
     closer = ours.with_item_at(at, other[at])
-    prove are_held(pieces, notes, closer)
+
+    // Otherwise `closer` would show that this note could have had a glass in its turn.
     prove holders[at] is not none
     count_differs_at(range_list(0, end), at, i => closer[i] != other[i], i => ours[i] != other[i])
     no_way_holds_more(pieces, notes, holders, closer, other, end)
@@ -137,13 +137,9 @@ proof fn stays_ahead(
 
   if end > 0 {
     last = tune.times_played(notes[end - 1])
-    lead = held(holders, end).size - held(other, end).size
     stays_ahead(tune, notes, holders, other, end - 1, last)
     one_more_note(tune, notes, holders, end - 1)
     one_more_note(tune, notes, other, end - 1)
-    prove skipped_before(tune, notes, other, end) - skipped_before(tune, notes, holders, end)
-      >= last * lead
-    prove last * lead >= plays * lead
   }
 }
 
