@@ -137,6 +137,33 @@ test "a half-written tune is still there after a reload" {
   expect tab.value("Notes") == "C D E H"
 }
 
+const go_back = "Back to saved tune"
+
+test "after a stray key, she can get back the text of her saved tune" {
+  tab = open_tab("/")
+  tab.click("Write a tune")
+  tab.type("Title", "Mary")
+  tab.type("Notes", "E D C D | E E E-")
+  expect not tab.is_visible(go_back)
+  tab.click("Draw the lines")
+  tab.click("Write a tune")
+  expect not tab.is_visible(go_back)
+  tab.type("Notes", "g")
+  tab.type("Title", "x")
+  tab.click("Close")
+  tab.reload()
+  tab.click("Write a tune")
+  expect tab.value("Title") == "x" and tab.value("Notes") == "g"
+  tab.click(go_back)
+  expect tab.value("Title") == "Mary" and tab.value("Notes") == "E D C D | E E E-"
+  expect not tab.is_visible(go_back) and tab.is_focused("Notes")
+  tab.click("Close")
+  expect tab.value("Tune") == "0"
+  tab.reload()
+  tab.click("Write a tune")
+  expect tab.value("Title") == "Mary" and tab.value("Notes") == "E D C D | E E E-"
+}
+
 type Deed = retitle | rewrite | save | reload
 
 // Opening a tab is slow, so this draws one long session and not many short ones.
