@@ -1,6 +1,6 @@
 import random
 import test_tabs { css, open_tab, role }
-import ./helpers { QuietSpeaker, pour_to_lines, write }
+import ./helpers { QuietSpeaker, pour_to_lines, toggle, write }
 import ./rules/pitch
 import ./sound/speaker { Speaker }
 import ./state/song { Manuscript }
@@ -164,7 +164,23 @@ test "after a stray key, she can get back the text of her saved tune" {
   expect tab.value("Title") == "Mary" and tab.value("Notes") == "E D C D | E E E-"
 }
 
-type Deed = retitle | rewrite | save | reload
+test "going back to the saved text changes nothing on the table, even if storage is full" {
+  tab = open_tab("/")
+  write(tab, "F")
+  tab.click("A semitone lower")
+  toggle(tab, [:forest_goblet])
+  pour_to_lines(tab)
+  before = tab.screen()
+  tab.set_storage_full(each(false, true))
+  tab.click("Write a tune")
+  tab.type("Notes", each("", "F ", "nonsense"))
+  tab.click(go_back)
+  expect tab.value("Notes") == "F"
+  tab.click("Close")
+  expect tab.screen().starts_with(before)
+}
+
+type Deed = retitle | rewrite | save | revert | reload
 
 // Opening a tab is slow, so this draws one long session and not many short ones.
 test "whatever is done in two tabs, both have what was typed last and what was saved last" {
@@ -172,7 +188,7 @@ test "whatever is done in two tabs, both have what was typed last and what was s
   tabs = [open_tab("/"), open_tab("/")]
   write(tabs[0], "C5")
   var typed = Manuscript { notes: "C5" }, saved = typed, chance = random.new(1)
-  for turn in 0..40 {
+  for turn in 0..50 {
     tab = tabs[chance.below(2)]
     tab.click("Write a tune")
     match Deed.all[chance.below(Deed.all.size)] {
@@ -188,6 +204,10 @@ test "whatever is done in two tabs, both have what was typed last and what was s
         saved = typed
         tab.click("Draw the lines")
       }
+      :revert => {
+        if typed != saved { tab.click(go_back) }
+        typed = saved
+      }
       :reload => tab.reload()
     }
 
@@ -197,6 +217,7 @@ test "whatever is done in two tabs, both have what was typed last and what was s
       expect either.texts(css(".bead small")) == [saved.notes]
       either.click("Write a tune")
       expect either.value("Title") == typed.title and either.value("Notes") == typed.notes
+      expect either.is_visible(go_back) == (typed != saved)
       either.press("escape")
     }
   }
