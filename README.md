@@ -9,6 +9,8 @@ Tune the glasses for a song, and play it on their rims. The page synthesizes all
   turn on the sound." After a mouse or a key it's the usual advice, but a silent stroke is never praised.
 - **Wet your finger** in the bowl, or with the 0 key, when it starts to squeak.
 - **Pick a tune,** or write your own. Each note gets a glass, and that glass gets a fill line.
+  If the title or notes in the dialog differ from your saved tune, "Back to saved tune" puts both back as
+  you saved them, and discards the draft. Nothing on the table changes.
 - **Pour** by holding + or − under a glass. A click moves one drop, and a stream hesitates on the
   line. "Pour for me" does it all.
 - **Follow the beads.** The tune waits for you. "Listen" plays it on the glasses as they are now.
@@ -159,7 +161,8 @@ table that's laid, and that lines are compared for their own tune. A failed chec
 - That steady circling builds a tone, that it lingers, and that a dry finger squeaks.
 - That the advice follows the browser as it holds the sound back. test/held_back.py tries that by finger,
   mouse and key, with Chromium's real audio, on an emulated phone.
-- That what's typed is read as the right notes and lengths, and that your tune and your draft are kept.
+- That what's typed is read as the right notes and lengths, that your tune and your draft are kept, and
+  that you can get back the text of your saved tune until you save another.
 - That of two notes that are played equally often, the first in the tune is served first.
 - Which note a glass takes as it comes out, and which spare takes the note of one that's put away. A slow
   model checks both. Also which presses keep your lines, and which draw them afresh.

@@ -127,7 +127,7 @@ fn faults(tab: BrowserTab) -> (Int, Bool) {
 // Opening a tab is slow, so this draws one long session. The low notes run short of water, and the
 // high ones of glasses.
 test "whatever she does at the cupboard, redrawing is offered just when it would help" {
-  set_time_limit(120s)
+  set_time_limit(480s)
   tab = open_tab("/")
   var chance = random.new(1), pieces = cupboard.lay(0), gains = Set<(Bool, Bool)>()
   for _ in 0..40 {

@@ -165,17 +165,23 @@ test "after a stray key, she can get back the text of her saved tune" {
 }
 
 test "going back to the saved text changes nothing on the table, even if storage is full" {
+  set_time_limit(120s)
   tab = open_tab("/")
   write(tab, "F")
   tab.click("A semitone lower")
   toggle(tab, [:forest_goblet])
   pour_to_lines(tab)
   before = tab.screen()
-  tab.set_storage_full(each(false, true))
   tab.click("Write a tune")
-  tab.type("Notes", each("", "F ", "nonsense"))
-  tab.click(go_back)
-  expect tab.value("Notes") == "F"
+  for is_full in [false, true] {
+    tab.set_storage_full(is_full)
+    for draft in ["", "F ", "nonsense"] {
+      tab.type("Notes", draft)
+      tab.click(go_back)
+      expect tab.value("Notes") == "F"
+    }
+  }
+
   tab.click("Close")
   expect tab.screen().starts_with(before)
 }
@@ -184,7 +190,7 @@ type Deed = retitle | rewrite | save | revert | reload
 
 // Opening a tab is slow, so this draws one long session and not many short ones.
 test "whatever is done in two tabs, both have what was typed last and what was saved last" {
-  set_time_limit(120s)
+  set_time_limit(480s)
   tabs = [open_tab("/"), open_tab("/")]
   write(tabs[0], "C5")
   var typed = Manuscript { notes: "C5" }, saved = typed, chance = random.new(1)

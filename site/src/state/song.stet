@@ -21,6 +21,7 @@ pub live book = songs_with(@saved.value)
 // What she has typed since she last saved. It's stored too, so no tab works on an older copy.
 live unsaved = storage.slot<Manuscript?>("draft", none)
 pub live draft = @unsaved.value else @saved.value
+pub live hides_saved_tune = @book.size > songs.size and @draft != @saved.value
 
 var wanted = 0
 pub var shift: Shift = 0
@@ -56,9 +57,11 @@ fn songs_with(own: Manuscript) -> List<Written> {
 
 pub fn revise(own: Manuscript) { @unsaved.set(own) }
 
+pub fn discard_draft() { @unsaved.set(none) }
+
 pub fn save_draft() {
   @saved.set(@draft)
-  if not @saved.has_failed { @unsaved.set(none) }
+  if not @saved.has_failed { discard_draft() }
   choose(songs.size)
 }
 

@@ -22,6 +22,12 @@ pub view Composer(on.close) {
     on.close()
   }
 
+  // Its button goes, so the focus has to be put somewhere.
+  fn go_back() {
+    song.discard_draft()
+    Window.focus("notes")
+  }
+
   <dialog.Dialog class="composer" aria-label="Write a tune" on.close={on.close()}>
     <form on.submit={submit()}>
       <h2>"Write a tune"</h2>
@@ -37,6 +43,7 @@ pub view Composer(on.close) {
       <label>
         "Notes"
         <textarea
+          id="notes"
           value={song.draft.notes}
           on.input={song.revise(Manuscript { ..song.draft, notes: value })}
           placeholder="E D C D | E E E- | D D D- | E G G-"
@@ -53,6 +60,9 @@ pub view Composer(on.close) {
         <dt>"C/ C."</dt><dd>"Half a beat, and a beat and a half"</dd>
       </dl>
       <footer>
+        if song.hides_saved_tune {
+          <button type="button" on.click={go_back()}>"Back to saved tune"</button>
+        }
         <button type="button" on.click={on.close()}>"Close"</button>
         <button class="primary" disabled={@verdict is :unreadable(_)}>"Draw the lines"</button>
       </footer>
