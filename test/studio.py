@@ -72,14 +72,13 @@ class Chromium:
 class Tab:
     """A fresh page on a real clock, in a window of `size`. `script` runs before the page does."""
 
-    def __init__(self, chromium, address, size=None, is_phone=False, font_size=16, script=""):
+    def __init__(self, chromium, address, size=None, is_phone=False, script=""):
         target = chromium.call("Target.createTarget", url="about:blank")
         session = chromium.call("Target.attachToTarget", flatten=True, **target)["sessionId"]
         self.call = functools.partial(chromium.call, session=session)
         self.call("Page.enable")
         self.call("Emulation.setFocusEmulationEnabled", enabled=True)
         self.call("Emulation.setTouchEmulationEnabled", enabled=is_phone)
-        self.call("Page.setFontSizes", fontSizes={"standard": font_size})
         if size:
             self.call("Emulation.setDeviceMetricsOverride", width=size[0], height=size[1],
                       deviceScaleFactor=1, mobile=is_phone)

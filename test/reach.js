@@ -1,0 +1,49 @@
+// This runs before the page does. Each function lists what's wrong with the page as it's laid out.
+{
+  const all = (selector, within = document) => [...within.querySelectorAll(selector)]
+  const nameOf = element => element.ariaLabel ?? element.textContent.trim()
+
+  const spills = (inner, outer) => inner.left < outer.left - 0.5 || inner.right > outer.right + 0.5
+
+  function wordsIn(element) {
+    const words = [], texts = document.createTreeWalker(element, NodeFilter.SHOW_TEXT)
+    while (texts.nextNode()) {
+      const range = new Range()
+      range.selectNodeContents(texts.currentNode)
+      words.push(...range.getClientRects())
+    }
+    return words.filter(box => box.width > 0)
+  }
+
+  // Tries all along its edges, short of the round corners.
+  function isCovered(button) {
+    const { left, right, top, bottom, width, height } = button.getBoundingClientRect()
+    const points = [0.3, 0.5, 0.7].flatMap(share => [
+      [left + share * width, top + 2], [left + share * width, bottom - 2],
+      [left + 2, top + share * height], [right - 2, top + share * height],
+    ])
+    return points.some(([x, y]) => !button.contains(document.elementFromPoint(x, y)))
+  }
+
+  window.reach = {
+    // She may scroll up and down to a button, but not sideways.
+    buttons(selector) {
+      const within = document.querySelector(":modal") ?? document
+      return all(selector, within).flatMap(button => {
+        button.scrollIntoView({ block: "center", behavior: "instant" })
+        for (let it = button; it; it = it.parentElement) it.scrollLeft = 0
+        const box = button.getBoundingClientRect(), name = nameOf(button)
+        if (spills(box, { left: 0, right: screen.width })) return `${name} is off the side`
+        if (wordsIn(button).some(word => spills(word, box))) return `${name} is too narrow`
+        return isCovered(button) ? `${name} is covered` : []
+      })
+    },
+
+    // Words that keep to their own place can't overlap a neighbor's.
+    cards() {
+      return all(".place")
+        .filter(place => wordsIn(place).some(word => spills(word, place.getBoundingClientRect())))
+        .map(place => `${nameOf(place)} spills its words`)
+    },
+  }
+}
