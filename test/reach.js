@@ -16,13 +16,13 @@
   }
 
   // Tries all along its edges, short of the round corners.
-  function isCovered(button) {
+  function coverOf(button) {
     const { left, right, top, bottom, width, height } = button.getBoundingClientRect()
     const points = [0.3, 0.5, 0.7].flatMap(share => [
       [left + share * width, top + 2], [left + share * width, bottom - 2],
       [left + 2, top + share * height], [right - 2, top + share * height],
     ])
-    return points.some(([x, y]) => !button.contains(document.elementFromPoint(x, y)))
+    return points.map(([x, y]) => document.elementFromPoint(x, y)).find(it => !button.contains(it))
   }
 
   window.reach = {
@@ -35,7 +35,8 @@
         const box = button.getBoundingClientRect(), name = nameOf(button)
         if (spills(box, { left: 0, right: screen.width })) return `${name} is off the side`
         if (wordsIn(button).some(word => spills(word, box))) return `${name} is too narrow`
-        return isCovered(button) ? `${name} is covered` : []
+        const cover = coverOf(button)
+        return cover === undefined ? [] : `${name} is under ${cover?.cloneNode().outerHTML}`
       })
     },
 

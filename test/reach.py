@@ -28,8 +28,52 @@ def with_large_text_the_header_and_the_cards_fit_a_phone(open_tab):
     expect_to_fit(open_phone(open_tab), [16, 20, 24], "header button")
 
 
+def every_button_and_card_fits_at_every_size_of_text(open_tab):
+    tab = open_phone(open_tab)
+
+    def look():
+        expect_to_fit(tab, range(16, 25), "button, select")
+
+    def toggle(*pieces):
+        tab.activate("#cupboard")
+        for piece in pieces:
+            tab.activate(f"#shelved-{piece}")
+        tab.activate(".cupboard footer button")
+
+    # A card's longest words.
+    tab.write_tune("F4")
+    tab.activate(".pour-all")
+    assert tab.comes_true("document.querySelector('.pour-all').disabled")
+    assert tab.comes_true("getComputedStyle(document.querySelector('#jug svg')).opacity === '1'")
+    tab.write_tune("A4")
+    assert tab.evaluate(r"/take out \d{3}/.test(document.body.innerText)")
+    look()
+
+    # All of the warning's buttons, and all of the dialog's.
+    tab.write_tune("G A G6")
+    toggle("teal_coupe", "jade_claret")
+    assert tab.evaluate("document.querySelectorAll('.trouble button').length") == 3
+    look()
+    tab.activate('[aria-label="Write a tune"]')
+    tab.call("Input.insertText", text="g")
+    assert tab.evaluate("document.querySelectorAll('.composer button').length") == 3
+    look()
+    tab.activate(".composer footer button:nth-last-child(2)")
+
+    # Every number of glasses, and the cupboard.
+    tab.write_tune("C C# D D# E F F# G G# A A# B")
+    tab.activate(".trouble button:last-child")
+    for _ in range(11):
+        look()
+        toggle(tab.evaluate("document.querySelector('.place').ariaLabel").lower().replace(" ", "_"))
+    look()
+    tab.activate("#cupboard")
+    look()
+
+
 CHECKS = [
     with_large_text_the_header_and_the_cards_fit_a_phone,
+    every_button_and_card_fits_at_every_size_of_text,
 ]
 
 with studio.serving(os.environ["SITE"], studio.Tab) as opener:
