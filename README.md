@@ -15,7 +15,9 @@ Tune the glasses for a song, and play it on their rims. The page synthesizes all
   line. "Pour for me" does it all.
 - **Follow the beads.** The tune waits for you. "Listen" plays it on the glasses as they are now.
 
-It's written in Stet, whose pages are experimental. It has been tried only in Chromium.
+It's written in Stet, whose pages are experimental. It has been tried only in Chromium. On a phone 360 wide,
+the browser's font size can be up to 24: every button is whole and within reach, and no card's words overlap
+another's. Above size 18, the glasses there stand three to a row.
 
     stet run --watch       # serves the page
     stet test              # some of the tests need Chromium
@@ -175,6 +177,7 @@ table that's laid, and that lines are compared for their own tune. A failed chec
   glass.
 - That the table that's offered comes lined up. That a move only swaps a glass with its neighbor, and is
   refused only at the end of the row.
+- That large text fits a phone. test/reach.py tries each font size from 16 to 24, at 360 wide.
 - That no tune stalls the page. test/speed.py times four hard ones, of 200 notes each, and the cupboard
   with each of them.
 - That each built-in song but Silent Night can be played on each of the 512 tables, in some key.

@@ -21,6 +21,7 @@ def expect_to_fit(tab, sizes, buttons):
         assert tab.comes_true(f"getComputedStyle(document.documentElement).fontSize === '{size}px'")
         found = tab.evaluate(f"[...reach.buttons('{buttons}'), ...reach.cards()]")
         faults += [f"\n  at size {size}, {fault}" for fault in found]
+    tab.evaluate("scrollTo(0, 0)")
     assert not faults, "".join(faults)
 
 
@@ -55,6 +56,7 @@ def every_button_and_card_fits_at_every_size_of_text(open_tab):
     assert tab.evaluate("document.querySelectorAll('.trouble button').length") == 3
     look()
     tab.activate('[aria-label="Write a tune"]')
+    look()
     tab.call("Input.insertText", text="g")
     assert tab.evaluate("document.querySelectorAll('.composer button').length") == 3
     look()

@@ -111,6 +111,14 @@
   &:hover:enabled { background: #fff; }
 }
 
+/* Their words are long, and have to wrap on a phone. */
+.trouble button,
+.composer button {
+  flex-basis: auto;
+  max-width: 100%;
+  white-space: normal;
+}
+
 .score .primary {
   min-width: 6rem;
   background: #7a1f2e;

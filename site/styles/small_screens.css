@@ -138,6 +138,25 @@
   .advice { font-size: 1.05rem; }
 }
 
+/* With large text, a phone has room for only three cards in a row, and the header needs two rows. */
+@media (width < 20rem) {
+  .room > header {
+    flex-wrap: wrap;
+
+    h1 { width: 100%; }
+    > button:not(.icon) { flex: 1 1 0; }
+  }
+
+  .table {
+    --columns: min(var(--across), 3);
+    width: calc((100% - 0.5rem) * var(--columns) / 3);
+  }
+
+  #glass-1::before { height: 200rem; }
+  .ends-row .tipped-jug { scale: none; }
+  .place:nth-child(3n of .place) .tipped-jug { scale: -1 1; }
+}
+
 @container (max-width: 7.6rem) {
   .place-card { width: 96%; }
   .drops svg { display: none; }
