@@ -1,4 +1,4 @@
-import test_tabs { css, open_tab, wait }
+import test_tabs { css, open_tab, role, wait }
 import ./helpers {
   QuietSpeaker, drops_in, glow, in_jug, laid, on_glass, play_four_notes, toggle, write,
 }
@@ -47,6 +47,17 @@ test "the focus goes with a glass, so one key takes it to the end of the row and
   tab.focus("Move the Jade claret {side}")
   for _ in 0..5 { tab.press("enter") }
   expect laid(tab)[place] == "Jade claret 45" and tab.is_focused("Move the Jade claret {side}")
+}
+
+test "a click near the top of an arrow moves the glass, though its card's tip is showing" {
+  tab = open_tab("/")
+  arrow = "Move the Olive bell right"
+  tab.point_at(arrow, tab.bounding_box(arrow).width / 2.0, 5)
+  wait(1s)
+  expect tab.has_text(role(:tooltip), "Olive bell")
+  tab.pointer_down()
+  tab.pointer_up()
+  expect laid(tab)[3..5] == ["Jade claret 45", "Olive bell 42"]
 }
 
 test "a ringing glass takes its tone with it, and leaves the finger behind" {
