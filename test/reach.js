@@ -16,13 +16,14 @@
   }
 
   // Tries all along its edges, short of the round corners.
-  function coverOf(button) {
+  function covers(button) {
     const { left, right, top, bottom, width, height } = button.getBoundingClientRect()
     const points = [0.3, 0.5, 0.7].flatMap(share => [
       [left + share * width, top + 2], [left + share * width, bottom - 2],
       [left + 2, top + share * height], [right - 2, top + share * height],
     ])
-    return points.map(([x, y]) => document.elementFromPoint(x, y)).find(it => !button.contains(it))
+    const cover = points.map(it => document.elementFromPoint(...it)).find(it => !button.contains(it))
+    return cover === undefined ? [] : `${nameOf(button)} is under ${cover?.cloneNode().outerHTML}`
   }
 
   window.reach = {
@@ -35,10 +36,12 @@
         const box = button.getBoundingClientRect(), name = nameOf(button)
         if (spills(box, { left: 0, right: screen.width })) return `${name} is off the side`
         if (wordsIn(button).some(word => spills(word, box))) return `${name} is too narrow`
-        const cover = coverOf(button)
-        return cover === undefined ? [] : `${name} is under ${cover?.cloneNode().outerHTML}`
+        return covers(button)
       })
     },
+
+    // This doesn't scroll, since that would hide a tip.
+    covered: () => all("button, select").flatMap(covers),
 
     // Words that keep to their own place can't overlap a neighbor's.
     cards() {

@@ -73,9 +73,35 @@ def every_button_and_card_fits_at_every_size_of_text(open_tab):
     look()
 
 
+def nothing_that_comes_and_goes_takes_a_click_from_a_button(open_tab):
+    faults = []
+
+    # The narrow window has two rows of glasses, and is tall enough to show them.
+    for size in ((1280, 800), (390, 1100)):
+        tab = open_tab(size=size, script=REACH)
+        tips = "[...document.querySelectorAll('[data-tip]')].map(it => it.dataset.tip)"
+        for tip in tab.evaluate(tips):
+            tab.call("Input.dispatchMouseEvent", type="mouseMoved",
+                     **tab.middle_of(f'[data-tip="{tip}"]'))
+            shown = "document.querySelector(':popover-open [role=tooltip]')?.textContent"
+            assert tab.comes_true(f"{shown} === '{tip}'"), f"“{tip}” didn't show"
+            faults += tab.evaluate("reach.covered()")
+            tab.call("Input.dispatchMouseEvent", type="mouseMoved", x=1, y=1)
+            assert tab.comes_true(f"!{shown}"), f"“{tip}” didn't go"
+
+        # The jug leaves its place to pour, and a finger circles a rim.
+        tab.activate(".pour-all")
+        tab.key_down(7)
+        assert tab.comes_true("getComputedStyle(document.querySelector('#jug svg')).opacity === '0'")
+        faults += tab.evaluate("reach.covered()")
+        tab.close()
+    assert not faults, "\n  ".join(["", *faults])
+
+
 CHECKS = [
     with_large_text_the_header_and_the_cards_fit_a_phone,
     every_button_and_card_fits_at_every_size_of_text,
+    nothing_that_comes_and_goes_takes_a_click_from_a_button,
 ]
 
 with studio.serving(os.environ["SITE"], studio.Tab) as opener:
