@@ -177,7 +177,8 @@ table that's laid, and that lines are compared for their own tune. A failed chec
   glass.
 - That the table that's offered comes lined up. That a move only swaps a glass with its neighbor, and is
   refused only at the end of the row.
-- That large text fits a phone. test/reach.py tries each font size from 16 to 24, at 360 wide.
+- That large text fits a phone. test/reach.py tries each font size from 16 to 24, at 360 wide. It also
+  checks that neither a tip nor the jug takes a click from a button.
 - That no tune stalls the page. test/speed.py times four hard ones, of 200 notes each, and the cupboard
   with each of them.
 - That each built-in song but Silent Night can be played on each of the 512 tables, in some key.

@@ -45,7 +45,7 @@ view Page() {
       <Advice/>
       <KeysHint/>
     </footer>
-    <tooltips.Tooltips/>
+    <tooltips.Tooltips popup_class="tip"/>
   </main>
 }
 

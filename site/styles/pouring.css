@@ -28,6 +28,8 @@
 }
 
 #jug > svg {
+  /* As it's lifted, it reaches over the buttons in the row above. */
+  pointer-events: none;
   transition: opacity 0.25s, translate 0.25s;
 
   &.lifted {

@@ -52,3 +52,8 @@
     color: var(--gold);
   }
 }
+
+/* A tip may lie over a button, and mustn't take its clicks. */
+.tip {
+  pointer-events: none;
+}
