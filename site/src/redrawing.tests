@@ -25,7 +25,7 @@ test "a glass that isn't needed isn't called so, and redrawing gives its note a 
   expect lines(tab) == "- - - - G5 A5 -" and laid(tab) == before
   expect tab.texts(css(".task"))[4..6] == ["add {125 - 37}", "add {118 - 30}"]
   expect warning(tab) == "No glass here can reach G6."
-  expect buttons.size == 3 and buttons == [redraw] + tab.texts(css(".trouble button"))
+  expect buttons.size == 3 and buttons == tab.texts(css(".trouble button")) + [redraw]
 }
 
 test "redrawing is offered when it makes the water go round" {
@@ -93,6 +93,7 @@ test "redrawing stops Listen and any pour, starts the tune over, and keeps the t
   pour_to_lines(tab)
   hold_key(tab, "1", 900ms)
   tab.click("Listen")
+  tab.key_down("9")
   tab.focus("Pour into glass 2")
   tab.key_down("enter")
   wait(400ms)
@@ -104,7 +105,7 @@ test "redrawing stops Listen and any pour, starts the tune over, and keeps the t
   wait(1s)
   expect lines(tab) == "D6 - - - - - - - -" and laid(tab) == before
   expect tab.count(css(".played")) == 0 and tab.is_visible("Listen")
-  expect tab.is_visible("1 semitone up")
+  expect tab.is_visible("1 semitone up") and tab.count(css("#glass-9 .finger")) == 1
 }
 
 // Tries every way of giving these notes a glass or none.

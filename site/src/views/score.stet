@@ -111,9 +111,6 @@ view Warning(trouble: Trouble) {
       }
       if song.offer is none { " {say_no_table_fits()}" }
     </p>
-    if song.is_worth_redrawing {
-      <button class="small" on.click={arranging.redraw_lines()}>"Redraw the lines"</button>
-    }
     if song.better_shift is some(shift) {
       <button class="small" on.click={song.transpose_to(shift)}>
         "Move it {describe_shift(shift - song.shift)}"
@@ -124,6 +121,10 @@ view Warning(trouble: Trouble) {
         "Lay the table for this tune"
         if offer.shift != song.shift { ", {describe_shift(offer.shift - song.shift)}" }
       </button>
+    }
+    // It's last, so that no other button slides under a second click as it goes.
+    if song.is_worth_redrawing {
+      <button class="small" on.click={arranging.redraw_lines()}>"Redraw the lines"</button>
     }
   </div>
 }
