@@ -69,8 +69,9 @@ def circle_goblet(tab, pointer, seconds, until="false"):
     box = tab.evaluate("document.querySelector('#glass-2 .rim').getBoundingClientRect().toJSON()")
 
     def at(turns):
-        return {"x": box["x"] + box["width"] * (0.5 + 0.43 * math.cos(math.tau * turns)),
-                "y": box["y"] + box["height"] / 2 + box["width"] * 0.29 * math.sin(math.tau * turns)}
+        angle = math.tau * turns
+        return {"x": box["x"] + box["width"] * (0.5 + 0.43 * math.cos(angle)),
+                "y": box["y"] + box["height"] / 2 + box["width"] * 0.29 * math.sin(angle)}
 
     pointer(tab, "Start", at(0))
     start = time.monotonic()

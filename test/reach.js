@@ -22,7 +22,8 @@
       [left + share * width, top + 2], [left + share * width, bottom - 2],
       [left + 2, top + share * height], [right - 2, top + share * height],
     ])
-    const cover = points.map(it => document.elementFromPoint(...it)).find(it => !button.contains(it))
+    const hits = points.map(([x, y]) => document.elementFromPoint(x, y))
+    const cover = hits.find(it => !button.contains(it))
     return cover === undefined ? [] : `${nameOf(button)} is under ${cover?.cloneNode().outerHTML}`
   }
 

@@ -8,6 +8,7 @@ sys.dont_write_bytecode = True
 import studio
 
 REACH = pathlib.Path(__file__).with_name("reach.js").read_text()
+JUG_OPACITY = "getComputedStyle(document.querySelector('#jug svg')).opacity"
 
 
 def open_phone(open_tab):
@@ -45,7 +46,7 @@ def every_button_and_card_fits_at_every_size_of_text(open_tab):
     tab.write_tune("F4")
     tab.activate(".pour-all")
     assert tab.comes_true("document.querySelector('.pour-all').disabled")
-    assert tab.comes_true("getComputedStyle(document.querySelector('#jug svg')).opacity === '1'")
+    assert tab.comes_true(f"{JUG_OPACITY} === '1'")
     tab.write_tune("A4")
     assert tab.evaluate(r"/take out \d{3}/.test(document.body.innerText)")
     look()
@@ -92,7 +93,7 @@ def nothing_that_comes_and_goes_takes_a_click_from_a_button(open_tab):
         # The jug leaves its place to pour, and a finger circles a rim.
         tab.activate(".pour-all")
         tab.key_down(7)
-        assert tab.comes_true("getComputedStyle(document.querySelector('#jug svg')).opacity === '0'")
+        assert tab.comes_true(f"{JUG_OPACITY} === '0'")
         faults += tab.evaluate("reach.covered()")
         tab.close()
     assert not faults, "\n  ".join(["", *faults])

@@ -42,9 +42,11 @@ live drawn = match @kept {
 
 pub live plan = @drawn.plan()
 pub live trouble = @plan.trouble(dinner.glasses)
-pub live is_worth_redrawing = @kept is not none and @drawn.are_worth_redrawing(@tune)
 pub live better_shift = nearest_shift(dinner.glasses, @written, @shift)
 pub live offer = offer_for(@written, @shift)
+
+// Lines that weren't kept are fresh already, so they needn't be drawn again to compare.
+pub live is_worth_redrawing = @kept is not none and @drawn.are_worth_redrawing(@tune)
 
 fn songs_with(own: Manuscript) -> List<Written> {
   title = unicode.trim(own.title)
