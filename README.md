@@ -7,6 +7,7 @@ Tune the glasses for a song, and play it on their rims. The page synthesizes all
   A tap gives a clink.
 - **On a touch screen, tap first.** While the browser holds the sound back, the advice is "Tap anywhere to
   turn on the sound." After a mouse or a key it's the usual advice, but a silent stroke is never praised.
+  The advice goes by your latest press, and a pen counts as a finger.
 - **Wet your finger** in the bowl, or with the 0 key, when it starts to squeak.
 - **Pick a tune,** or write your own. Each note gets a glass, and that glass gets a fill line.
   If the title or notes in the dialog differ from your saved tune, "Back to saved tune" puts both back as
