@@ -1,12 +1,12 @@
 import test_tabs { css, open_tab, role, wait }
-import ./helpers { drops_in, hold_key, on_glass, pour_to_lines, tally }
+import ./helpers { drops, hold_key, in_glasses, on_glass, pour_to_lines, tally }
 
 with test_tabs
 
 test "dinner has left nine glasses a quarter full" {
   tab = open_tab("/")
-  expect tab.texts(css(".drops")) == [60, 52, 50, 42, 45, 35, 37, 30, 22].map(n => "{n}")
-  expect tab.texts(css(".tally")) == ["377 in the jug 373 in the glasses 750 drops in all"]
+  expect drops(tab) == "60 52 50 42 45 35 37 30 22"
+  expect tally(tab) == "377 in the jug 373 in the glasses 750 drops in all"
 }
 
 test "a card tells its glass's range" {
@@ -56,7 +56,7 @@ test "with real sound, whatever is pressed, the drops that are shown add up" {
   tab.click("Pour for me")
   for _ in 0..4 {
     tab.run_random_steps(15)
-    poured = List.filled_by(tab.count(css(".instrument")), place => drops_in(tab, place + 1)).sum()
+    poured = in_glasses(tab)
     expect tally(tab) == "{750 - poured} in the jug {poured} in the glasses 750 drops in all"
   }
 }

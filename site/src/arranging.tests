@@ -1,6 +1,6 @@
 import test_tabs { css, open_tab, role, wait }
 import ./helpers {
-  QuietSpeaker, drops_in, glow, in_jug, laid, on_glass, play_four_notes, toggle, write,
+  QuietSpeaker, drops_in, glow, in_jug, laid, open_in_chromium, play_four_notes, toggle, write,
 }
 import ./rules/cupboard
 import ./sound/speaker { Speaker }
@@ -39,10 +39,8 @@ test "a line stays on its glass, though another would take the same water" {
 }
 
 test "the focus goes with a glass, so one key takes it to the end of the row and no further" {
-  tab = open_tab("/")
-
-  // Asking about layout moves the test to Chromium, where moving an element can cost it the focus.
-  _ = tab.bounding_box("Tune")
+  // In a real browser, moving an element can cost it the focus.
+  tab = open_in_chromium()
   (side, place) = each(("left", 0), ("right", 8))
   tab.focus("Move the Jade claret {side}")
   for _ in 0..5 { tab.press("enter") }

@@ -1,7 +1,7 @@
 import test_tabs { css, open_tab, wait }
 import ./helpers {
   QuietSpeaker, glow, hold_key, in_jug, laid, on_glass, on_shelf, play_four_notes, pour_to_lines,
-  tally, toggle, write,
+  tally, toggle, warning, write,
 }
 import ./rules/cupboard
 import ./sound/speaker { Speaker }
@@ -60,9 +60,8 @@ test "the last glass can't be put away, and the warning counts just that one" {
   expect tab.is_visible("The table needs at least one glass, so the last can’t be put away.")
   tab.click("Close")
   expect laid(tab) == ["Ruby balloon 60"] and in_jug(tab) == 690
-  expect tab.texts(css(".trouble p")) == [
-    "This tune has 6 different notes, and there is only 1 glass. No other key suits this glass either.",
-  ]
+  expect warning(tab)
+    == "This tune has 6 different notes, and there is only 1 glass. No other key suits this glass either."
   hold_key(tab, "1", 100ms)
   expect Speaker.sing.calls[0].args.pan == 0.0
 }

@@ -1,5 +1,8 @@
-import test_tabs { BrowserTab, css, open_tab, wait }
-import ./helpers { QuietSpeaker, advice, circle_goblet, glow, hold_key, on_glass }
+import test_tabs { css, open_tab, wait }
+import ./helpers {
+  QuietSpeaker, advice, circle_goblet, glow, hold_key, on_glass, open_in_chromium, store_tune,
+  tally,
+}
 import ./sound/speaker { Speaker }
 
 with test_tabs, Speaker = QuietSpeaker {}
@@ -32,7 +35,7 @@ test "circling too fast or too slowly gets advice and no tone" {
 test "a finger dries and squeaks, and wetting it takes nothing from the jug" {
   tab = open_tab("/")
   tab.set_frame_rate(10)
-  tally = tab.texts(css(".tally"))
+  before = tally(tab)
   tab.key_down("1")
   wait(35s)
   expect tab.count(css(".squeak")) == 1
@@ -40,7 +43,7 @@ test "a finger dries and squeaks, and wetting it takes nothing from the jug" {
   if each(true, false) { tab.click("Wet your finger") } else { tab.press("0") }
   wait(1s)
   expect tab.count(css(".squeak")) == 0 and glow(tab, 1) > 0.7
-  expect tab.texts(css(".tally")) == tally
+  expect tally(tab) == before
 }
 
 test "several fingers play at once, and each is lifted by itself" {
@@ -78,17 +81,10 @@ test "a key that's let go after a dialog has opened doesn't stick" {
   expect tab.count(css(".finger")) == 0
 }
 
-// Only in Chromium does a select open, and search for what's typed. Asking about layout moves a
-// test there.
-fn open_in_chromium() -> BrowserTab {
-  tab = open_tab("/")
-  _ = tab.bounding_box("Tune")
-  tab
-}
-
+// Only in Chromium does a select open, and search for what's typed.
 test "playing a glass just after picking a tune doesn't pick one whose title begins with its key" {
   tab = open_in_chromium()
-  tab.store(:local, "own-tune", `{"title": "3 Blind Mice", "notes": "E D C-"}`)
+  store_tune(tab, "E D C-", title: "3 Blind Mice")
   tab.focus("Tune")
   tab.press("3")
   expect tab.value("Tune") == "0"
@@ -102,7 +98,7 @@ test "on any kind of control, a number key plays or dips and does nothing else, 
     // A select searches for all that's been typed in the last second, until it loses the focus.
     tab.focus("Mute")
     tab.focus(control)
-    tab.store(:local, "own-tune", "\{\"title\": \"{number} bells\", \"notes\": \"C\"}")
+    store_tune(tab, "C", title: "{number} bells")
     before = tab.texts(css(".bead, .drops, .tools button"))
     tab.key_down("{number}")
     tab.key_repeat("{number}")

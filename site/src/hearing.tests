@@ -1,5 +1,5 @@
 import test_tabs { css, open_tab, wait }
-import ./helpers { QuietSpeaker, glow, hold_key, on_glass }
+import ./helpers { QuietSpeaker, glow, hold_key, names, on_glass }
 import ./rules/cupboard
 import ./sound/speaker { Speaker }
 
@@ -64,7 +64,7 @@ test "with other glasses, only those that are still out ring on, and no finger s
   heard = Speaker.sing.calls[count..].map(call => call.args.piece)
   hushed = Speaker.hush.calls.map(call => call.args.piece)
   for place, piece in cupboard.lay(0) {
-    stays = tab.name_of(on_glass(place + 1, "")) == piece.label
+    stays = names(tab)[place] == piece.label
     expect (glow(tab, place + 1) > 0.0) == stays
     expect heard.has(piece) == stays and hushed.has(piece) == not stays
   }

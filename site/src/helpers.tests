@@ -1,7 +1,9 @@
+import json
 import math { tau }
-import test_tabs { BrowserTab, css, wait }
+import test_tabs { BrowserTab, css, open_tab, wait }
 import ./rules/cupboard { Piece }
 import ./sound/speaker { Speaker }
+import ./state/song { Manuscript }
 
 pub data QuietSpeaker {}
 
@@ -14,10 +16,23 @@ pub QuietSpeaker is Speaker {
   fn set_muted(self, _is_muted: Bool) {}
 }
 
+// For what the simulated browser doesn't do as a real one does. Asking about layout moves a test to
+// Chromium.
+pub fn open_in_chromium() -> BrowserTab {
+  tab = open_tab("/")
+  _ = tab.bounding_box("Tune")
+  tab
+}
+
 // Glasses are numbered from 1 here, as they are on the page.
 pub fn on_glass(number: Int, selector: Str) -> Text { css("#glass-{number} {selector}") }
 
 pub fn advice(tab: BrowserTab) -> Text { tab.texts(css(".advice")).join("") }
+
+pub fn warning(tab: BrowserTab) -> Text { tab.texts(css(".trouble p")).join("") }
+
+// The words on the warning's buttons.
+pub fn remedies(tab: BrowserTab) -> List<Text> { tab.texts(css(".trouble button")) }
 
 // How brightly a glass is drawn as ringing, from 0 to 1.
 pub fn glow(tab: BrowserTab, number: Int) -> F64 {
@@ -67,6 +82,11 @@ pub fn write(tab: BrowserTab, notes: Str) {
   tab.click("Draw the lines")
 }
 
+// The page hears of this as if another tab had saved it.
+pub fn store_tune(tab: BrowserTab, notes: Str, title: Str = "") {
+  tab.store(:local, "own-tune", json.encode(Manuscript { title, notes }))
+}
+
 pub fn on_shelf(piece: Piece) -> Text { css("#shelved-{piece.name}") }
 
 // Brings out or puts away each of these.
@@ -76,16 +96,22 @@ pub fn toggle(tab: BrowserTab, pieces: [Piece]) {
   tab.click("Close")
 }
 
+fn glass_count(tab: BrowserTab) -> Int { tab.count(css(".instrument")) }
+
+// Each glass's name, from the left.
+pub fn names(tab: BrowserTab) -> List<Text> {
+  List.filled_by(glass_count(tab), place => tab.name_of(on_glass(place + 1, "")))
+}
+
 // Each glass's name and drops, from the left.
 pub fn laid(tab: BrowserTab) -> List<Text> {
-  List.filled_by(tab.count(css(".instrument")), place => {
-    "{tab.name_of(on_glass(place + 1, ""))} {drops_in(tab, place + 1)}"
-  })
+  labels = names(tab)
+  List.filled_by(labels.size, place => "{labels[place]} {drops_in(tab, place + 1)}")
 }
 
 // The note on each glass's line, from the left, and a dash for a spare glass.
 pub fn lines(tab: BrowserTab) -> Text {
-  notes = List.filled_by(tab.count(css(".instrument")), place => {
+  notes = List.filled_by(glass_count(tab), place => {
     tab.texts(on_glass(place + 1, ".fill-line")).first() else "-"
   })
 
@@ -93,6 +119,11 @@ pub fn lines(tab: BrowserTab) -> Text {
 }
 
 pub fn drops(tab: BrowserTab) -> Text { tab.texts(css(".drops")).join(" ") }
+
+// What the cards' drops add up to.
+pub fn in_glasses(tab: BrowserTab) -> Int {
+  List.filled_by(glass_count(tab), place => drops_in(tab, place + 1)).sum()
+}
 
 pub fn in_jug(tab: BrowserTab) -> Int {
   tab.texts(css(".tally strong"))[0].to_int() else panic("that isn't a number")

@@ -1,6 +1,6 @@
 import test_tabs { css, open_tab, wait }
 import ./helpers {
-  QuietSpeaker, drops, in_jug, laid, lines, on_glass, pour_to_lines, toggle, write,
+  QuietSpeaker, drops, in_jug, laid, lines, on_glass, pour_to_lines, toggle, warning, write,
 }
 import ./sound/speaker { Speaker }
 
@@ -46,12 +46,12 @@ test "the spare that takes the least water gets the note, and keeps it when the 
 test "a glass that comes out takes a note that had none, and the warning names the rest" {
   tab = open_tab("/")
   write(tab, "E F G E6 E6 E6 D6 Eb6 Eb6")
-  expect tab.has_text(css(".trouble p"), "Every glass that reaches D6 or E♭6 is needed")
+  expect warning(tab).contains("Every glass that reaches D6 or E♭6 is needed")
   toggle(tab, [:forest_goblet])
   expect lines(tab) == "- - - E5 G5 F5 - - E6 -"
   toggle(tab, [:plum_sherry])
   expect lines(tab) == "- - - E5 G5 F5 - - E6 - E♭6"
-  expect tab.has_text(css(".trouble p"), "Every glass that reaches D6 is needed")
+  expect warning(tab).contains("Every glass that reaches D6 is needed")
   pour_to_lines(tab)
   expect drops(tab) == "60 52 50 82 30 128 37 30 20 0 26"
 }
@@ -124,7 +124,7 @@ test "a line moves to a glass that comes out if the water then goes round" {
   tab = open_tab("/")
   write(tab, "F4 A4 B4 D G")
   toggle(tab, [:plum_sherry])
-  expect tab.texts(css(".trouble p")) == ["This key takes 751 drops, and there are only 750."]
+  expect warning(tab) == "This key takes 751 drops, and there are only 750."
   toggle(tab, [:lime_claret])
   expect lines(tab) == "F4 A4 B4 - G5 - - - - - D5" and tab.count(css(".trouble")) == 0
 }

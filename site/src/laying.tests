@@ -1,5 +1,7 @@
 import test_tabs { css, open_tab, wait }
-import ./helpers { QuietSpeaker, hold_key, in_jug, laid, pour_to_lines, write }
+import ./helpers {
+  QuietSpeaker, drops, hold_key, in_jug, laid, lines, pour_to_lines, remedies, warning, write,
+}
 import ./rules/cupboard { Piece }
 import ./rules/pitch
 import ./sound/speaker { Speaker }
@@ -12,14 +14,14 @@ test "Silent Night is laid a semitone down, and the pouring is left to her" {
   tab.click("Lay the table for this tune, 1 semitone down")
   wait(2s)
   expect tab.count(css(".trouble")) == 0 and tab.is_visible("1 semitone down")
-  expect tab.texts(css(".fill-line")).join(" ") == "B4 C♯5 E♭5 E5 F♯5 G♯5 B♭5 B5 C♯6 E♭6 E6"
+  expect lines(tab) == "B4 C♯5 E♭5 E5 F♯5 G♯5 B♭5 B5 C♯6 E♭6 E6"
   expect laid(tab).join(", ")
     == "Copper balloon 0, Amber goblet 52, Honey tulip 50, Topaz snifter 0, Forest goblet 0, "
       + "Teal coupe 35, Sky bell 0, Cobalt flute 37, Violet martini 30, Plum sherry 0, "
       + "Rose cordial 22"
   expect in_jug(tab) == 524
   pour_to_lines(tab)
-  expect tab.texts(css(".drops")).join(" ") == "104 36 44 32 44 39 39 31 27 26 20"
+  expect drops(tab) == "104 36 44 32 44 39 39 31 27 26 20"
   expect tab.count(css(".task.tuned")) == 11 and in_jug(tab) == 308
 }
 
@@ -45,12 +47,11 @@ test "twelve notes get twelve glasses, and Q, W and E play the last three" {
 test "a tune that's a drop short can be moved or have its table laid, and the next is warned of" {
   tab = open_tab("/")
   write(tab, "F4 A4 B4 D G")
-  expect tab.texts(css(".trouble p")) == ["This key takes 751 drops, and there are only 750."]
-  expect tab.texts(css(".trouble button"))
-    == ["Move it 1 semitone up", "Lay the table for this tune"]
+  expect warning(tab) == "This key takes 751 drops, and there are only 750."
+  expect remedies(tab) == ["Move it 1 semitone up", "Lay the table for this tune"]
   tab.click("Lay the table for this tune")
   expect tab.is_visible("Key as written") and in_jug(tab) == 595
-  expect tab.texts(css(".fill-line")) == ["F4", "A4", "B4", "D5", "G5"]
+  expect lines(tab) == "F4 A4 B4 D5 G5"
   hold_key(tab, "6", 1s)
   expect Speaker.sing.calls.is_empty()
   pour_to_lines(tab)
@@ -58,11 +59,10 @@ test "a tune that's a drop short can be moved or have its table laid, and the ne
     == "Brandy snifter 243, Ruby balloon 41, Copper balloon 104, Honey tulip 91, Jade claret 30"
 
   tab.type("Tune", "Twinkle, Twinkle, Little Star")
-  expect tab.texts(css(".trouble p")) == [
-    "This tune has 6 different notes, and there are only 5 glasses. "
-      + "No other key suits these glasses either.",
-  ]
-  expect tab.texts(css(".trouble button")) == ["Lay the table for this tune"]
+  expect warning(tab)
+    == "This tune has 6 different notes, and there are only 5 glasses. "
+      + "No other key suits these glasses either."
+  expect remedies(tab) == ["Lay the table for this tune"]
 }
 
 test "the offer says how far it moves the tune from the key that it's in now" {
@@ -96,7 +96,6 @@ test "if no table would do, there's no offer, and the warning says so" {
   )
   tab = open_tab("/")
   write(tab, notes)
-  warning = tab.texts(css(".trouble p"))[0]
-  expect warning.starts_with(beginning) and warning.ends_with(end)
-  expect tab.count(css(".trouble button")) == 0
+  expect warning(tab).starts_with(beginning) and warning(tab).ends_with(end)
+  expect remedies(tab).is_empty()
 }

@@ -1,5 +1,5 @@
 import test_tabs { BrowserTab, css, open_tab, wait }
-import ./helpers { QuietSpeaker, advice, glow, hold_key, on_glass, pour_to_lines }
+import ./helpers { QuietSpeaker, advice, glow, hold_key, on_glass, pour_to_lines, store_tune }
 import ./sound/speaker { Speaker }
 
 with test_tabs, Speaker = QuietSpeaker {}
@@ -126,14 +126,14 @@ test "however the tune changes, begun or not, the bead that she's to play comes 
   tab.set_frame_rate(10)
 
   // Glass 4 is already in tune for F.
-  tab.store(:local, "own-tune", "\{\"notes\": \"{"F ".repeat(40)}\"}")
+  store_tune(tab, "F ".repeat(40))
   tab.type("Tune", "My tune")
   if each(false, true) { hold_key(tab, "4", 1s) }
   tab.scroll_by("The notes", 2000, 0)
   expect not is_next_bead_in_view(tab)
   match each(Change.pick, :rewrite, :transpose) {
     :pick => tab.type("Tune", "Ode to Joy")
-    :rewrite => tab.store(:local, "own-tune", "\{\"notes\": \"{"G ".repeat(40)}\"}")
+    :rewrite => store_tune(tab, "G ".repeat(40))
     :transpose => tab.click("A semitone higher")
   }
 

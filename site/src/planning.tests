@@ -1,5 +1,8 @@
 import test_tabs { css, open_tab, wait }
-import ./helpers { QuietSpeaker, drops_in, number_in, on_glass, pour_to_lines, tally }
+import ./helpers {
+  QuietSpeaker, drops_in, in_glasses, lines, names, number_in, on_glass, pour_to_lines, tally,
+  warning,
+}
 import ./rules/cupboard { Piece }
 import ./sound/speaker { Speaker }
 
@@ -9,8 +12,7 @@ test "each note of the first tune is shown with its glass, which has a line for 
   tab = open_tab("/")
   expect tab.texts(css(".bead")).join(", ")
     == "2 C5, 2 C5, 5 G5, 5 G5, 7 A5, 7 A5, 5 G5, 6 F5, 6 F5, 4 E5, 4 E5, 3 D5, 3 D5, 2 C5"
-  lines = List.filled_by(9, place => tab.texts(on_glass(place + 1, ".fill-line")).join(""))
-  expect lines == ["", "C5", "D5", "E5", "G5", "F5", "A5", "", ""]
+  expect lines(tab) == "- C5 D5 E5 G5 F5 A5 - -"
   expect tab.texts(css(".task")).join(", ")
     == "spare, add 37, add 41, add 40, take out 15, add 93, add 51, spare, spare"
   expect tab.count(css(".trouble")) == 0
@@ -37,24 +39,24 @@ test "another key or another tune is planned afresh" {
   expect tab.is_visible("1 semitone up") and tab.texts(css(".bead"))[0] == "2 C♯5"
   tab.type("Tune", "Au clair de la lune")
   expect tab.is_visible("Key as written")
-  expect tab.texts(css(".fill-line")) == ["F5", "G5", "A5"]
+  expect lines(tab) == "- - - F5 G5 - A5 - -"
 }
 
 test "a key that's out of reach is explained, and one that fits is offered" {
   tab = open_tab("/")
   tab.type("Tune", "Au clair de la lune")
   for _ in 0..8 { tab.click("A semitone higher") }
-  expect tab.texts(css(".trouble p")) == ["No glass here can reach F6."]
+  expect warning(tab) == "No glass here can reach F6."
   expect tab.texts(css(".left-out")) == ["× F6", "× F6"]
 
   // B5, C♯6 and E♭6 just fit the top three glasses.
   tab.click("Move it 2 semitones down")
   expect tab.count(css(".trouble")) == 0
-  expect tab.texts(css(".fill-line")) == ["B5", "C♯6", "E♭6"]
+  expect lines(tab) == "- - - - - - B5 C♯6 E♭6"
 }
 
 test "a key that has several things wrong with it is warned of them all" {
-  (title, semitones, warning) = each(
+  (title, semitones, words) = each(
     (
       "Happy Birthday",
       2,
@@ -71,13 +73,13 @@ test "a key that has several things wrong with it is warned of them all" {
   tab = open_tab("/")
   tab.type("Tune", title)
   for _ in 0..semitones { tab.click("A semitone lower") }
-  expect tab.texts(css(".trouble p")) == [warning]
+  expect warning(tab) == words
 }
 
 test "other glasses share the same water and get new lines, and stop a pour that's under way" {
   tab = open_tab("/")
   for _ in 0..3 {
-    before = List.filled_by(9, place => tab.name_of(on_glass(place + 1, "")))
+    before = names(tab)
     tab.click("Pour for me")
     wait(1s)
     tab.click("Other glasses")
@@ -86,9 +88,9 @@ test "other glasses share the same water and get new lines, and stop a pour that
     wait(2s)
     expect tally(tab) == at_first
     pour_to_lines(tab)
-    expect List.filled_by(9, place => tab.name_of(on_glass(place + 1, ""))) != before
+    expect names(tab) != before
     expect tab.texts(css(".fill-line.tuned")).sorted() == ["A5", "C5", "D5", "E5", "F5", "G5"]
-    poured = List.filled_by(9, place => drops_in(tab, place + 1)).sum()
+    poured = in_glasses(tab)
     expect tally(tab) == "{750 - poured} in the jug {poured} in the glasses 750 drops in all"
     tab.click("Other glasses")
   }
@@ -100,7 +102,7 @@ test "other glasses begin a quarter full, wherever the water was" {
     pour_to_lines(tab)
     tab.click("Other glasses")
     for number in 1..=9 {
-      label = tab.name_of(on_glass(number, ""))
+      label = names(tab)[number - 1]
       piece = Piece.all.first_where(it => it.label == label) else panic("there's no such glass")
       expect drops_in(tab, number) == piece.capacity / 4
     }

@@ -1,6 +1,7 @@
 import test_tabs { css, open_tab, wait }
 import ./helpers {
-  QuietSpeaker, advice, drops_in, hold_button, hold_key, number_in, on_glass, pour_to_lines, tally,
+  QuietSpeaker, advice, drops, drops_in, hold_button, hold_key, number_in, on_glass, pour_to_lines,
+  tally, warning,
 }
 import ./sound/speaker { Speaker }
 
@@ -64,9 +65,9 @@ test "a pour ends if the focus moves on or the tab is left" {
   tab.key_down("space")
   wait(1s)
   if each(true, false) { tab.focus("Mute") } else { tab.hide() }
-  drops = drops_in(tab, 1)
+  poured = drops_in(tab, 1)
   wait(2s)
-  expect drops > 90 and drops_in(tab, 1) == drops
+  expect poured > 90 and drops_in(tab, 1) == poured
 }
 
 test "a pour ends when the pointer is let go somewhere else" {
@@ -92,7 +93,7 @@ test "there's one jug, so a second finger takes it from the first" {
 test "the page can pour to every line itself" {
   tab = open_tab("/")
   pour_to_lines(tab)
-  expect tab.texts(css(".drops")).join(" ") == "60 89 91 82 30 128 88 30 22"
+  expect drops(tab) == "60 89 91 82 30 128 88 30 22"
   expect tab.texts(css(".sounding strong"))[1..7] == ["C5", "D5", "E5", "G5", "F5", "A5"]
   expect tally(tab) == "130 in the jug 620 in the glasses 750 drops in all"
   expect tab.count(css(".bead.tuned")) == 14 and tab.is_disabled("Pour for me")
@@ -122,7 +123,7 @@ test "a key that takes more water than there is still gets its lines, and says s
   tab = open_tab("/")
   tab.type("Tune", "Amazing Grace")
   for _ in 0..2 { tab.click("A semitone lower") }
-  expect tab.texts(css(".trouble p")) == ["This key takes 843 drops, and there are only 750."]
+  expect warning(tab) == "This key takes 843 drops, and there are only 750."
   pour_to_lines(tab)
   expect tab.count(css(".fill-line")) == 6 and tab.count(css(".task.to-do")) > 0
   expect tally(tab) == "0 in the jug 750 in the glasses 750 drops in all"

@@ -1,6 +1,8 @@
 import random
 import test_tabs { BrowserTab, css, open_tab, wait }
-import ./helpers { QuietSpeaker, hold_key, laid, lines, pour_to_lines, toggle, write }
+import ./helpers {
+  QuietSpeaker, hold_key, laid, lines, pour_to_lines, remedies, toggle, warning, write,
+}
 import ./rules/cupboard { Piece }
 import ./rules/pitch { Note }
 import ./rules/tabletop { toggled }
@@ -10,8 +12,6 @@ with test_tabs, Speaker = QuietSpeaker {}
 
 const redraw = "Redraw the lines"
 
-fn warning(tab: BrowserTab) -> Text { tab.texts(css(".trouble p")).join("") }
-
 test "a glass that isn't needed isn't called so, and redrawing gives its note a glass" {
   tab = open_tab("/")
   write(tab, "G A G6")
@@ -20,12 +20,12 @@ test "a glass that isn't needed isn't called so, and redrawing gives its note a 
   toggle(tab, [:jade_claret])
   expect lines(tab) == "- - - - A5 - -" and tab.texts(css(".task"))[4] == "add {88 - 37}"
   expect warning(tab) == "No glass here can reach G6. G5 has no glass."
-  (before, buttons) = (laid(tab), tab.texts(css(".trouble button")))
+  (before, buttons) = (laid(tab), remedies(tab))
   tab.click(redraw)
   expect lines(tab) == "- - - - G5 A5 -" and laid(tab) == before
   expect tab.texts(css(".task"))[4..6] == ["add {125 - 37}", "add {118 - 30}"]
   expect warning(tab) == "No glass here can reach G6."
-  expect buttons.size == 3 and buttons == tab.texts(css(".trouble button")) + [redraw]
+  expect buttons.size == 3 and buttons == remedies(tab) + [redraw]
 }
 
 test "redrawing is offered when it makes the water go round" {

@@ -1,6 +1,6 @@
 import random
 import test_tabs { css, open_tab, role }
-import ./helpers { QuietSpeaker, pour_to_lines, toggle, write }
+import ./helpers { QuietSpeaker, lines, pour_to_lines, store_tune, toggle, warning, write }
 import ./rules/pitch
 import ./sound/speaker { Speaker }
 import ./state/song { Manuscript }
@@ -21,9 +21,23 @@ test "a tune of the player's own is planned, and is still there after a reload" 
   expect tab.value("Notes") == "g4 C E6- C"
 }
 
+// This is written out, and not made by `store_tune`, since it's what players' browsers hold.
+test "a tune and a draft that were stored before still open" {
+  (text, title) =
+    each((`{"title":"Mary","notes":"E D C"}`, "Mary"), (`{"notes": "E D C"}`, "My tune"))
+  tab = open_tab("/")
+  tab.store(:local, "own-tune", text)
+  tab.store(:local, "draft", `{"title":"Scale","notes":"C D H"}`)
+  tab.reload()
+  tab.type("Tune", title)
+  expect tab.texts(css(".bead")) == ["4 E5", "3 D5", "2 C5"]
+  tab.click("Write a tune")
+  expect tab.value("Title") == "Scale" and tab.value("Notes") == "C D H"
+}
+
 test "a title that's only spaces, of any kind, counts as none" {
   tab = open_tab("/")
-  tab.store(:local, "own-tune", `{"title": " \u00a0\u3000", "notes": "C"}`)
+  store_tune(tab, "C", title: " \u{a0}\u{3000}")
   expect tab.texts(css("option")).last() == "My tune"
 }
 
@@ -67,7 +81,7 @@ test "the page says why a tune doesn't fit" {
   )
   tab = open_tab("/")
   write(tab, notes)
-  expect tab.texts(css(".trouble p")) == [reason]
+  expect warning(tab) == reason
 }
 
 test "a tune can be played even if it can't be saved" {
@@ -80,7 +94,7 @@ test "a tune can be played even if it can't be saved" {
 test "the page falls back to its first tune if the saved one is spoiled" {
   tab = open_tab("/")
   write(tab, "C D")
-  tab.store(:local, "own-tune", `{"notes": "nonsense"}`)
+  store_tune(tab, "nonsense")
   expect tab.count(css(".bead")) == 14 and tab.value("Tune") == "0"
 }
 
@@ -109,10 +123,10 @@ test "the longest tune, with every note that can be written, fills all nine glas
   // The first 54 notes, from C2 to F6, are played three times, so the lowest in reach are served.
   notes = List.filled_by(198, i => pitch.name(36 + i % 72)).join(" ")
   tab = open_tab("/")
-  tab.store(:local, "own-tune", "\{\"notes\": \"{notes} Cb2 B#7\"}")
+  store_tune(tab, "{notes} Cb2 B#7")
   tab.type("Tune", "My tune")
   expect tab.count(css(".bead")) == 200 and tab.count(css(".bead.left-out")) == 200 - 9 * 3
-  expect tab.texts(css(".fill-line")).join(" ") == "E4 A4 B4 C♯5 E♭5 F5 F♯5 A5 C6"
+  expect lines(tab) == "E4 A4 B4 C♯5 E♭5 F5 F♯5 A5 C6"
 }
 
 test "a tab that was opened earlier doesn't put an old tune back over a newer one" {
