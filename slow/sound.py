@@ -14,12 +14,6 @@ AFTER_DINNER = {1: 6870, 2: 7274, 3: 7489, 4: 7695, 5: 7874, 6: 8008, 7: 8285, 8
 # A glass in full voice has a loudness of about 0.17, and this is 65 dB less.
 SILENCE = 0.0001
 
-checks = []
-
-
-def check(function):
-    checks.append(function)
-
 
 def expect(what, value, least=-math.inf, most=math.inf):
     if not least <= value <= most:
@@ -30,7 +24,7 @@ def expect_pitch(what, sound, cents, within=1):
     expect(f"the pitch of {what}", sound.pitch(), cents - within, cents + within)
 
 
-@check
+@studio.check
 def each_glass_sings_a_pure_tone_at_its_own_pitch(open_tab):
     for glass, cents in AFTER_DINNER.items():
         tab = open_tab(seconds=3)
@@ -41,7 +35,7 @@ def each_glass_sings_a_pure_tone_at_its_own_pitch(open_tab):
         expect(f"the purity of glass {glass}", sound.share_near(cents), least=0.98)
 
 
-@check
+@studio.check
 def a_tone_builds_slowly_lingers_under_the_next_and_dies_away(open_tab):
     tab = open_tab(seconds=19)
     tab.hold_key(1, 3.5)
@@ -58,7 +52,7 @@ def a_tone_builds_slowly_lingers_under_the_next_and_dies_away(open_tab):
     expect("the loudness at the end", tape.at(17.5).loudness(), most=SILENCE)
 
 
-@check
+@studio.check
 def a_dry_finger_squeaks_until_it_is_dipped(open_tab):
     tab = open_tab(seconds=40)
     tab.key_down(1)
@@ -75,7 +69,7 @@ def a_dry_finger_squeaks_until_it_is_dipped(open_tab):
     expect("a dipped finger's shrillness", shrillness(38.5), most=0.01)
 
 
-@check
+@studio.check
 def nine_glasses_are_all_heard_and_do_not_clip(open_tab):
     tab = open_tab(seconds=6)
     for glass in AFTER_DINNER:
@@ -88,11 +82,11 @@ def nine_glasses_are_all_heard_and_do_not_clip(open_tab):
     expect("the peak", tape.peak(), most=1)
 
 
-@check
+@studio.check
 def twelve_glasses_are_all_heard_and_do_not_clip(open_tab):
     tab = open_tab(seconds=14)
     tab.write_tune("C C# D D# E F F# G G# A A# B")
-    tab.click(".trouble button")
+    tab.accept("Lay the table for this tune")
     tab.click(".pour-all")
     tab.wait(8)
     for key in [*range(1, 10), *"qwe"]:
@@ -105,7 +99,7 @@ def twelve_glasses_are_all_heard_and_do_not_clip(open_tab):
     expect("the peak", tape.peak(), most=1)
 
 
-@check
+@studio.check
 def a_glass_that_is_put_away_falls_silent_whether_it_was_rubbed_or_struck(open_tab):
     for source, seconds in ((".tools .primary", 0.6), ("#glass-2 .instrument", 0.05)):
         tab = open_tab(seconds=4)
@@ -122,7 +116,7 @@ def a_glass_that_is_put_away_falls_silent_whether_it_was_rubbed_or_struck(open_t
         expect("the loudness after that", tape.at(seconds + 1.5).loudness(), most=SILENCE)
 
 
-@check
+@studio.check
 def a_glass_that_is_moved_rings_on_at_its_own_pitch(open_tab):
     tab = open_tab(seconds=4)
     tab.hold_key(1, 2)
@@ -133,7 +127,7 @@ def a_glass_that_is_moved_rings_on_at_its_own_pitch(open_tab):
     expect("the share of its own pitch", sound.share_near(AFTER_DINNER[1]), least=0.98)
 
 
-@check
+@studio.check
 def a_glass_falls_silent_if_the_frames_stop_as_in_a_hidden_tab(open_tab):
     tab = open_tab(seconds=8)
     tab.key_down(1)
@@ -144,7 +138,7 @@ def a_glass_falls_silent_if_the_frames_stop_as_in_a_hidden_tab(open_tab):
     expect("the loudness after", tape.at(6).loudness(), most=SILENCE)
 
 
-@check
+@studio.check
 def the_very_first_click_or_tap_on_a_glass_clinks_at_its_pitch(open_tab):
     for press in (studio.Tab.click, studio.Tab.tap):
         tab = open_tab(seconds=3)
@@ -155,7 +149,7 @@ def the_very_first_click_or_tap_on_a_glass_clinks_at_its_pitch(open_tab):
         expect("the loudness afterward", tape.at(2).loudness(), most=SILENCE)
 
 
-@check
+@studio.check
 def each_button_that_makes_a_sound_is_heard_the_first_time_however_it_is_pressed(open_tab):
     for button in (".tools .primary", ".pour-all", '[aria-label="Pour into glass 1"]'):
         for press in (studio.Tab.click, studio.Tab.tap, studio.Tab.activate):
@@ -165,7 +159,7 @@ def each_button_that_makes_a_sound_is_heard_the_first_time_however_it_is_pressed
             expect(f"the peak for {press.__name__} on {button}", tab.finish().peak(), least=0.01)
 
 
-@check
+@studio.check
 def water_drips_as_it_is_poured_and_lowers_a_ringing_glass(open_tab):
     tab = open_tab(seconds=10)
     tab.click('[aria-label="Pour into glass 9"]', held_for=1)
@@ -178,7 +172,7 @@ def water_drips_as_it_is_poured_and_lowers_a_ringing_glass(open_tab):
     expect_pitch("the full glass", tape.at(9), 6950 - 560)
 
 
-@check
+@studio.check
 def glasses_that_are_poured_to_their_lines_play_the_tune_in_tune(open_tab):
     tab = open_tab(seconds=19)
     tab.click(".pour-all")
@@ -192,7 +186,7 @@ def glasses_that_are_poured_to_their_lines_play_the_tune_in_tune(open_tab):
         expect_pitch(f"beat {beat + 1}", tape.at(6.37 + 0.72 * beat), note * 100, within=6)
 
 
-@check
+@studio.check
 def muting_silences_a_singing_glass_until_it_is_undone(open_tab):
     tab = open_tab(seconds=5)
     tab.click('[aria-label="Mute"]')
@@ -206,5 +200,4 @@ def muting_silences_a_singing_glass_until_it_is_undone(open_tab):
     expect("the loudness when muted again", tape.at(3.5).loudness(), most=SILENCE)
 
 
-with studio.serving(os.environ["SITE"]) as opener:
-    sys.exit(studio.run_checks(checks, opener))
+studio.run_checks(studio.RecordedTab)

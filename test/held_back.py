@@ -2,7 +2,6 @@
 """Checks the advice against Chromium's own rule for sound, which a finger turns on as it lifts."""
 import json
 import math
-import os
 import sys
 import time
 
@@ -54,18 +53,9 @@ def expect_advice(tab, words):
         raise AssertionError(f"the advice is “{tab.evaluate('advice()')}”, and not “{words}”")
 
 
-def finger(tab, step, point):
-    tab.call("Input.dispatchTouchEvent", type=f"touch{step}",
-             touchPoints=[] if step == "End" else [point])
-
-
-def mouse(tab, step, point):
-    kind = {"Start": "mousePressed", "Move": "mouseMoved", "End": "mouseReleased"}[step]
-    tab.call("Input.dispatchMouseEvent", type=kind, button="left", clickCount=1, **point)
-
-
 def circle_goblet(tab, pointer, seconds, until="false"):
-    """Circles once a second without lifting. Says whether `until` came true and cut that short."""
+    """Circles once a second without lifting, by `tab.finger` or `tab.mouse`. Says whether `until`
+    came true and cut that short."""
     box = tab.evaluate("document.querySelector('#glass-2 .rim').getBoundingClientRect().toJSON()")
 
     def at(turns):
@@ -73,10 +63,10 @@ def circle_goblet(tab, pointer, seconds, until="false"):
         return {"x": box["x"] + box["width"] * (0.5 + 0.43 * math.cos(angle)),
                 "y": box["y"] + box["height"] / 2 + box["width"] * 0.29 * math.sin(angle)}
 
-    pointer(tab, "Start", at(0))
+    pointer("down", at(0))
     start = time.monotonic()
     while (passed := time.monotonic() - start) < seconds:
-        pointer(tab, "Move", at(passed))
+        pointer("move", at(passed))
         if tab.evaluate(until):
             return True
     return False
@@ -87,38 +77,41 @@ def expect_to_sing(tab, pointer):
     assert circle_goblet(tab, pointer, 15, until=sings), "the stroke isn't heard and praised"
 
 
+@studio.check
 def a_first_stroke_on_a_phone_asks_for_a_tap_and_the_next_is_heard(open_tab):
     tab = open_tab(**PHONE, script=SPY)
-    circle_goblet(tab, finger, 6)
+    circle_goblet(tab, tab.finger, 6)
     assert not tab.evaluate("isHeard()"), "this browser doesn't hold the sound back"
     said = tab.evaluate("[...said]")
     assert said == [TAP], f"while it was silent, the page said {said}"
-    finger(tab, "End", None)
+    tab.finger("up")
     tab.tap("h1")
-    expect_to_sing(tab, finger)
+    expect_to_sing(tab, tab.finger)
     tab.close()
 
 
+@studio.check
 def a_first_stroke_with_a_mouse_is_heard(open_tab):
     tab = open_tab(**DESK, script=SPY)
     expect_advice(tab, BEGIN)
-    expect_to_sing(tab, mouse)
+    expect_to_sing(tab, tab.mouse)
     assert TAP not in tab.evaluate("[...said]"), "she was asked to tap"
     tab.close()
 
 
 def hold_pour(tab, pointer):
-    pointer(tab, "Start", tab.middle_of('[aria-label="Pour into glass 9"]'))
+    pointer("down", tab.middle_of('[aria-label="Pour into glass 9"]'))
     assert tab.comes_true("document.querySelector('#glass-9 .drops').textContent === '90'")
 
 
+@studio.check
 def whatever_she_is_doing_the_advice_follows_the_sound(open_tab):
     # How she begins, what she's told with the sound on, and whether it's by a finger.
     deeds = [
-        (lambda tab: finger(tab, "Start", tab.middle_of("#glass-2 .rim")), "Keep holding", True),
-        (lambda tab: mouse(tab, "Start", tab.middle_of("#glass-2 .rim")), "Keep holding", False),
-        (lambda tab: hold_pour(tab, finger), "That glass is full", True),
-        (lambda tab: hold_pour(tab, mouse), "That glass is full", False),
+        (lambda tab: tab.finger("down", tab.middle_of("#glass-2 .rim")), "Keep holding", True),
+        (lambda tab: tab.mouse("down", tab.middle_of("#glass-2 .rim")), "Keep holding", False),
+        (lambda tab: hold_pour(tab, tab.finger), "That glass is full", True),
+        (lambda tab: hold_pour(tab, tab.mouse), "That glass is full", False),
         (lambda tab: tab.tap(".tools .primary"), "These glasses are out of tune", True),
         (lambda tab: tab.key_down(2), STEADY, False),
     ]
@@ -139,6 +132,7 @@ def whatever_she_is_doing_the_advice_follows_the_sound(open_tab):
             tab.close()
 
 
+@studio.check
 def a_tap_anywhere_does_turn_on_the_sound(open_tab):
     for target in ("h1", ".advice", "#jug", ".melody", "#cupboard", '[aria-label="Start over"]'):
         tab = open_tab(**PHONE, script=SPY)
@@ -148,6 +142,7 @@ def a_tap_anywhere_does_turn_on_the_sound(open_tab):
         tab.close()
 
 
+@studio.check
 def no_tap_is_asked_for_if_the_sound_is_allowed_already_or_there_is_none(open_tab):
     tab = open_tab(**PHONE, script=SPY)
     tab.tap("h1")
@@ -161,18 +156,9 @@ def no_tap_is_asked_for_if_the_sound_is_allowed_already_or_there_is_none(open_ta
     tab.close()
 
     tab = open_tab(**PHONE, script=SPY + "delete window.AudioContext")
-    assert circle_goblet(tab, finger, 15, until=f"advice() === {json.dumps(STEADY)}")
+    assert circle_goblet(tab, tab.finger, 15, until=f"advice() === {json.dumps(STEADY)}")
     assert TAP not in tab.evaluate("[...said]"), "she was asked to tap"
     tab.close()
 
 
-CHECKS = [
-    a_first_stroke_on_a_phone_asks_for_a_tap_and_the_next_is_heard,
-    a_first_stroke_with_a_mouse_is_heard,
-    whatever_she_is_doing_the_advice_follows_the_sound,
-    a_tap_anywhere_does_turn_on_the_sound,
-    no_tap_is_asked_for_if_the_sound_is_allowed_already_or_there_is_none,
-]
-
-with studio.serving(os.environ["SITE"], studio.Tab) as opener:
-    sys.exit(studio.run_checks(CHECKS, opener))
+studio.run_checks(studio.Tab)

@@ -1,6 +1,5 @@
 #!/usr/bin/env python3
 """Checks that buttons can be pressed and cards read. A page test can't set the size of the text."""
-import os
 import pathlib
 import sys
 
@@ -26,10 +25,12 @@ def expect_to_fit(tab, sizes, buttons):
     assert not faults, "".join(faults)
 
 
+@studio.check
 def with_large_text_the_header_and_the_cards_fit_a_phone(open_tab):
     expect_to_fit(open_phone(open_tab), [16, 20, 24], "header button")
 
 
+@studio.check
 def every_button_and_card_fits_at_every_size_of_text(open_tab):
     tab = open_phone(open_tab)
 
@@ -65,7 +66,7 @@ def every_button_and_card_fits_at_every_size_of_text(open_tab):
 
     # Every number of glasses, and the cupboard.
     tab.write_tune("C C# D D# E F F# G G# A A# B")
-    tab.activate(".trouble button:last-child")
+    tab.accept("Lay the table for this tune")
     for _ in range(11):
         look()
         toggle(tab.evaluate("document.querySelector('.place').ariaLabel").lower().replace(" ", "_"))
@@ -74,6 +75,7 @@ def every_button_and_card_fits_at_every_size_of_text(open_tab):
     look()
 
 
+@studio.check
 def nothing_that_comes_and_goes_takes_a_click_from_a_button(open_tab):
     faults = []
 
@@ -82,12 +84,11 @@ def nothing_that_comes_and_goes_takes_a_click_from_a_button(open_tab):
         tab = open_tab(size=size, script=REACH)
         tips = "[...document.querySelectorAll('[data-tip]')].map(it => it.dataset.tip)"
         for tip in tab.evaluate(tips):
-            tab.call("Input.dispatchMouseEvent", type="mouseMoved",
-                     **tab.middle_of(f'[data-tip="{tip}"]'))
+            tab.hover(tab.middle_of(f'[data-tip="{tip}"]'))
             shown = "document.querySelector(':popover-open [role=tooltip]')?.textContent"
             assert tab.comes_true(f"{shown} === '{tip}'"), f"“{tip}” didn't show"
             faults += tab.evaluate("reach.covered()")
-            tab.call("Input.dispatchMouseEvent", type="mouseMoved", x=1, y=1)
+            tab.hover({"x": 1, "y": 1})
             assert tab.comes_true(f"!{shown}"), f"“{tip}” didn't go"
 
         # The jug leaves its place to pour, and a finger circles a rim.
@@ -99,11 +100,4 @@ def nothing_that_comes_and_goes_takes_a_click_from_a_button(open_tab):
     assert not faults, "\n  ".join(["", *faults])
 
 
-CHECKS = [
-    with_large_text_the_header_and_the_cards_fit_a_phone,
-    every_button_and_card_fits_at_every_size_of_text,
-    nothing_that_comes_and_goes_takes_a_click_from_a_button,
-]
-
-with studio.serving(os.environ["SITE"], studio.Tab) as opener:
-    sys.exit(studio.run_checks(CHECKS, opener))
+studio.run_checks(studio.Tab)

@@ -1,7 +1,5 @@
 #!/usr/bin/env python3
 """Checks that the hardest tunes don't stall the built page. `stet test --scripts` runs this."""
-import os
-import signal
 import sys
 import time
 
@@ -9,6 +7,8 @@ sys.dont_write_bytecode = True
 import studio
 
 NAMES = "C C# D D# E F F# G G# A A# B".split()
+
+LAY = "Lay the table for this tune"
 
 # Each is written out to 200 notes, and the table is laid for it if that's offered.
 TUNES = {
@@ -43,27 +43,26 @@ RUMMAGE = """(async () => {
 })()"""
 
 
-def main():
-    signal.signal(signal.SIGALRM, lambda *_: sys.exit("The page or Chromium has hung."))
-    signal.alarm(120)
+@studio.check
+def no_tune_stalls_the_page_or_the_cupboard(open_tab):
     slowest = 0
-    with studio.serving(os.environ["SITE"]) as open_tab:
-        tab = open_tab(seconds=1)
-        tab.write_tune("C")  # The first press sets the sound up, which isn't to be timed.
-        for title, notes in TUNES.items():
-            words = [f"{NAMES[note % 12]}{note // 12 - 1}" for note in notes]
-            start = time.monotonic()
-            tab.write_tune(" ".join((words * 200)[:200]))
-            tab.evaluate("document.querySelector('.trouble button:last-child')?.click()")
-            assert tab.evaluate("document.querySelectorAll('.bead').length") == 200
-            assert tab.evaluate("document.querySelectorAll('.fill-line').length") == 12
-            seconds = time.monotonic() - start
-            tab.activate("#cupboard")
-            press = tab.evaluate(RUMMAGE)
-            tab.activate(".cupboard footer button")
-            slowest = max(slowest, seconds, press)
-            print(f"{seconds:.2f} s, and up to {press:.2f} s in the cupboard: {title}")
-    return 1 if slowest > LIMIT_SECONDS else 0
+    tab = open_tab(seconds=1)
+    tab.write_tune("C")  # The first press sets the sound up, which isn't to be timed.
+    for title, notes in TUNES.items():
+        words = [f"{NAMES[note % 12]}{note // 12 - 1}" for note in notes]
+        start = time.monotonic()
+        tab.write_tune(" ".join((words * 200)[:200]))
+        if tab.offers(LAY):
+            tab.accept(LAY)
+        assert tab.evaluate("document.querySelectorAll('.bead').length") == 200
+        assert tab.evaluate("document.querySelectorAll('.fill-line').length") == 12
+        seconds = time.monotonic() - start
+        tab.activate("#cupboard")
+        press = tab.evaluate(RUMMAGE)
+        tab.activate(".cupboard footer button")
+        slowest = max(slowest, seconds, press)
+        print(f"{seconds:.2f} s, and up to {press:.2f} s in the cupboard: {title}")
+    assert slowest <= LIMIT_SECONDS, f"the slowest took {slowest:.2f} s"
 
 
-sys.exit(main())
+studio.run_checks(studio.RecordedTab)

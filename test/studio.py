@@ -69,6 +69,11 @@ class Chromium:
             self.process.kill()
 
 
+def remedy(words):
+    return ("[...document.querySelectorAll('.trouble button')]"
+            f".find(it => it.textContent.startsWith({json.dumps(words)}))")
+
+
 class Tab:
     """A fresh page on a real clock, in a window of `size`. `script` runs before the page does."""
 
@@ -133,11 +138,34 @@ class Tab:
             f"document.querySelector({json.dumps(selector)}).getBoundingClientRect().toJSON()")
         return {"x": box["x"] + box["width"] / 2, "y": box["y"] + box["height"] / 2}
 
+    def offers(self, words):
+        """Whether the warning has a button whose words begin with these."""
+        return self.evaluate(f"{remedy(words)} !== undefined")
+
+    def accept(self, words):
+        """Clicks that button."""
+        assert self.offers(words), f"the warning doesn't offer “{words}”"
+        self.call("Runtime.evaluate", userGesture=True, expression=f"{remedy(words)}.click()")
+
+    def mouse(self, step, point):
+        """`step` is "down", "move" or "up", with the left button."""
+        kind = {"down": "mousePressed", "move": "mouseMoved", "up": "mouseReleased"}[step]
+        self.call("Input.dispatchMouseEvent", type=kind, button="left", clickCount=1, **point)
+
+    def finger(self, step, point=None):
+        """The same for a finger, which is lifted from wherever it is."""
+        kind = {"down": "touchStart", "move": "touchMove", "up": "touchEnd"}[step]
+        self.call("Input.dispatchTouchEvent", type=kind,
+                  touchPoints=[] if step == "up" else [point])
+
+    def hover(self, point):
+        self.call("Input.dispatchMouseEvent", type="mouseMoved", **point)
+
     def click(self, selector, held_for=0):
-        mouse = {"button": "left", "clickCount": 1, **self.middle_of(selector)}
-        self.call("Input.dispatchMouseEvent", type="mousePressed", **mouse)
+        point = self.middle_of(selector)
+        self.mouse("down", point)
         self.wait(held_for)
-        self.call("Input.dispatchMouseEvent", type="mouseReleased", **mouse)
+        self.mouse("up", point)
 
     def activate(self, selector):
         """Sends a click with no press before it, as a screen reader may."""
@@ -145,9 +173,8 @@ class Tab:
                   expression=f"document.querySelector({json.dumps(selector)}).click()")
 
     def tap(self, selector):
-        finger = self.middle_of(selector)
-        self.call("Input.dispatchTouchEvent", type="touchStart", touchPoints=[finger])
-        self.call("Input.dispatchTouchEvent", type="touchEnd", touchPoints=[])
+        self.finger("down", self.middle_of(selector))
+        self.finger("up")
 
 
 class RecordedTab(Tab):
@@ -174,7 +201,7 @@ class QuietFiles(http.server.SimpleHTTPRequestHandler):
 
 
 @contextlib.contextmanager
-def serving(site, kind=RecordedTab):
+def serving(site, kind):
     """Serves the built site, and gives a function that opens it in a new tab of this kind."""
     files = functools.partial(QuietFiles, directory=site)
     with (http.server.ThreadingHTTPServer(("127.0.0.1", 0), files) as server,
@@ -184,17 +211,27 @@ def serving(site, kind=RecordedTab):
         yield functools.partial(kind, chromium, f"http://127.0.0.1:{server.server_port}/")
 
 
-def run_checks(checks, open_tab):
-    """Runs each with a function that opens a tab, and gives the script's exit code."""
+checks = []
+
+
+def check(function):
+    """Marks a function for `run_checks`. It's given a function that opens a tab."""
+    checks.append(function)
+    return function
+
+
+def run_checks(kind):
+    """Runs the script's checks on the site in $SITE, in tabs of this kind, and exits."""
     signal.signal(signal.SIGALRM, lambda *_: sys.exit("The page or Chromium has hung."))
     failures = 0
-    for run in checks:
-        signal.alarm(120)
-        title = run.__name__.replace("_", " ")
-        try:
-            run(open_tab)
-            print(f"ok: {title}")
-        except AssertionError as error:
-            failures += 1
-            print(f"FAILED: {title}: {error}")
-    return 1 if failures else 0
+    with serving(os.environ["SITE"], kind) as open_tab:
+        for run in checks:
+            signal.alarm(120)
+            title = run.__name__.replace("_", " ")
+            try:
+                run(open_tab)
+                print(f"ok: {title}")
+            except AssertionError as error:
+                failures += 1
+                print(f"FAILED: {title}: {error}")
+    sys.exit(1 if failures else 0)
