@@ -1,4 +1,4 @@
-// This runs before the page does. Each function lists what's wrong with the page as it's laid out.
+// This runs before the page does. It looks at the page as it's laid out, and each list is of faults.
 {
   const all = (selector, within = document) => [...within.querySelectorAll(selector)]
   const nameOf = element => element.ariaLabel ?? element.textContent.trim()
@@ -49,6 +49,15 @@
       return all(".place")
         .filter(place => wordsIn(place).some(word => spills(word, place.getBoundingClientRect())))
         .map(place => `${nameOf(place)} spills its words`)
+    },
+
+    // Pours a drop into a glass, and says which side of it the jug is on.
+    async sideOfJug(glass) {
+      document.querySelector(`[aria-label="Pour into glass ${glass}"]`).click()
+      await null
+      const [jug, rim] = [".tipped-jug > g", ".rim"]
+        .map(part => document.querySelector(`#glass-${glass} ${part}`).getBoundingClientRect())
+      return jug.left + jug.right < rim.left + rim.right ? "left" : "right"
     },
   }
 }

@@ -14,11 +14,15 @@ def open_phone(open_tab):
     return open_tab(size=(360, 780), is_phone=True, script=REACH)
 
 
+def set_font_size(tab, size):
+    tab.call("Page.setFontSizes", fontSizes={"standard": size})
+    assert tab.comes_true(f"getComputedStyle(document.documentElement).fontSize === '{size}px'")
+
+
 def expect_to_fit(tab, sizes, buttons):
     faults = []
     for size in sizes:
-        tab.call("Page.setFontSizes", fontSizes={"standard": size})
-        assert tab.comes_true(f"getComputedStyle(document.documentElement).fontSize === '{size}px'")
+        set_font_size(tab, size)
         found = tab.evaluate(f"[...reach.buttons('{buttons}'), ...reach.cards()]")
         faults += [f"\n  at size {size}, {fault}" for fault in found]
     tab.evaluate("scrollTo(0, 0)")
@@ -73,6 +77,17 @@ def every_button_and_card_fits_at_every_size_of_text(open_tab):
     look()
     tab.activate("#cupboard")
     look()
+
+
+@studio.check
+def on_a_phone_the_jug_comes_from_the_left_just_at_the_end_of_a_row(open_tab):
+    tab = open_phone(open_tab)
+    for size, ends in ((16, [5]), (24, [3, 6, 9])):
+        set_font_size(tab, size)
+        sides = [tab.evaluate(f"reach.sideOfJug({glass})") for glass in range(1, 10)]
+        expected = ["left" if glass in ends else "right" for glass in range(1, 10)]
+        assert sides == expected, f"at size {size}, it comes from {sides}"
+    tab.close()
 
 
 @studio.check

@@ -1,5 +1,7 @@
 import test_tabs { BrowserTab, css, open_tab, wait }
-import ./helpers { QuietSpeaker, advice, glow, hold_key, on_glass, pour_to_lines, store_tune }
+import ./helpers {
+  QuietSpeaker, advice, glow, hold_key, on_glass, pour_to_lines, store_tune, write,
+}
 import ./sound/speaker { Speaker }
 
 with test_tabs, Speaker = QuietSpeaker {}
@@ -59,6 +61,28 @@ test "notes that have no glass are passed over" {
   pour_to_lines(tab)
   for key in ["8", "9", "8", "9", "8"] { hold_key(tab, key, 2s) }
   expect advice(tab) == "Bravo! You played every note that has a glass."
+}
+
+test "if no note has a glass, there's nothing to pour or listen to, but she can still play" {
+  tab = open_tab("/")
+  write(tab, "C2")
+  expect tab.texts(css(".task")) == List.filled(9, "spare") and tab.texts(css(".bead")) == ["× C2"]
+  expect tab.is_disabled("Listen") and tab.is_disabled("Pour for me")
+  hold_key(tab, "1", 1s)
+  expect advice(tab) == "Try another key, or play whatever you like."
+}
+
+test "the toast clinks from the lowest note up, and not along the row" {
+  tab = open_tab("/")
+  write(tab, "G F E")
+  pour_to_lines(tab)
+  clinks = Speaker.clink.calls.size
+  for key in ["5", "6", "4"] { hold_key(tab, key, 1s) }
+  expect advice(tab) == "Bravo! You played the whole tune."
+  wait(2s)
+  toast = Speaker.clink.calls[clinks..].map(call => call.args)
+  expect toast.map(it => "{it.piece.label} {it.hertz.to_fixed(0)}")
+    == ["Olive bell 660", "Teal coupe 698", "Jade claret 784"]
 }
 
 // The note of the loudest glass in the latest frame.

@@ -1,7 +1,7 @@
 import test_tabs { css, open_tab, wait }
 import ./helpers {
   QuietSpeaker, drops_in, in_glasses, lines, names, number_in, on_glass, pour_to_lines, tally,
-  warning,
+  warning, write,
 }
 import ./rules/cupboard { Piece }
 import ./sound/speaker { Speaker }
@@ -40,6 +40,17 @@ test "another key or another tune is planned afresh" {
   tab.type("Tune", "Au clair de la lune")
   expect tab.is_visible("Key as written")
   expect lines(tab) == "- - - F5 G5 - A5 - -"
+}
+
+test "a song keeps its words in another key, and her own tune begins as written, with none" {
+  tab = open_tab("/")
+  tab.click("A semitone higher")
+  expect tab.texts(css(".bead small"))[0] == "C♯5" and tab.count(css(".bead")) == 14
+  expect tab.texts(css(".syllable")).join(" ")
+    == "Twin- kle, twin- kle, lit- tle star, how I won- der what you are."
+  write(tab, "E D C")
+  expect tab.is_visible("Key as written") and tab.texts(css(".bead")) == ["4 E5", "3 D5", "2 C5"]
+  expect tab.texts(css(".syllable")).join("") == ""
 }
 
 test "a key that's out of reach is explained, and one that fits is offered" {

@@ -100,6 +100,22 @@ test "the page can pour to every line itself" {
   expect tab.count(css(".tipped-jug")) == 0
 }
 
+test "a glass is in tune a little way off its line, and a drop further she's told to take it out" {
+  tab = open_tab("/")
+  pour_to_lines(tab)
+  tab.click("Listen")
+  expect advice(tab) == "This is how it goes."
+  tab.click("Stop")
+  hold_key(tab, "1", 1s)
+  card = on_glass(5, ":is(.sounding, .task)")
+  for _ in 0..7 { tab.click("Pour into glass 5") }
+  expect drops_in(tab, 5) == 37 and tab.texts(card) == ["G5 −11¢", "in tune"]
+  expect tab.is_enabled("Pour for me")
+  tab.click("Pour into glass 5")
+  expect tab.texts(card) == ["G5 −13¢", "take out 8"]
+  expect advice(tab) == "Hold − under glass 5 to bring it down to its line."
+}
+
 test "if the tune changes while the page pours, it pours for the new one" {
   tab = open_tab("/")
   tab.double_click("Pour for me")

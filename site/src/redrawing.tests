@@ -83,6 +83,28 @@ test "several notes that have no glass are all named" {
   expect warning(tab).starts_with("No glass here can reach C2. G5 and E6 have no glass. No other")
 }
 
+test "with fewer glasses than notes, redrawing changes the beads and not the warning's words" {
+  tab = open_tab("/")
+  write(tab, "G A G6")
+  toggle(tab, [
+    :teal_coupe, :jade_claret, :ruby_balloon, :amber_goblet, :honey_tulip, :olive_bell,
+    :rose_cordial,
+  ])
+  tab.click("Cupboard")
+  expect tab.is_visible("2 glasses are out. Press a glass to bring it out or put it away.")
+  tab.click("Close")
+  words = "This tune has 3 different notes, and there are only 2 glasses. "
+    + "No other key suits these glasses either."
+  lay = "Lay the table for this tune, 3 semitones down"
+  expect tab.texts(css(".bead")) == ["× G5", "1 A5", "× G6"]
+  expect warning(tab) == words and remedies(tab) == [lay, redraw]
+  tab.click(redraw)
+  expect tab.texts(css(".bead")) == ["1 G5", "2 A5", "× G6"]
+  expect warning(tab) == words and remedies(tab) == [lay]
+  toggle(tab, [:cobalt_flute])
+  expect tab.texts(css(".keys")) == ["Or hold 1 to circle, and press 0 to dip."]
+}
+
 test "redrawing stops Listen and any pour, starts the tune over, and keeps the table and the key" {
   tab = open_tab("/")
   tab.set_frame_rate(10)

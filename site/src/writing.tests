@@ -59,6 +59,22 @@ test "a misprint is named, typing plays nothing, and closing keeps the draft" {
   expect tab.value("Notes") == "C5 H5"
 }
 
+test "the dialog counts the notes, and draws lines for 1 to 200 of them" {
+  tab = open_tab("/")
+  tab.click("Write a tune")
+  expect tab.texts(css(".verdict")) == ["Type some notes. Each different one needs a glass."]
+  expect tab.is_disabled("Draw the lines")
+  for (notes, verdict, can_draw) in [
+    ("C ".repeat(1), "That’s 1 note, for 1 glass.", true),
+    ("C ".repeat(200), "That’s 200 notes, for 1 glass.", true),
+    ("C ".repeat(201), "A tune can have up to 200 notes.", false),
+    ("abcdefghijklmnopqrstuvwxyz", "“abcdefghijklmnopqrst” isn’t a note.", false),
+  ] {
+    tab.type("Notes", notes.trim())
+    expect tab.texts(css(".verdict")) == [verdict] and tab.is_enabled("Draw the lines") == can_draw
+  }
+}
+
 test "the page says why a tune doesn't fit" {
   (notes, reason) = each(
     ("F4 G4 G4", "Every glass that reaches F4 is needed for another note."),
