@@ -22,7 +22,7 @@ test "glasses that are lined up stay in tune, and she keeps her place" {
 test "a line stays on its glass, though another would take the same water" {
   tab = open_tab("/")
   toggle(tab, [:plum_sherry])
-  toggle(tab, cupboard.lay(0)[..8])
+  toggle(tab, cupboard.ready_made(0)[..8])
   expect in_jug(tab) == 728
   write(tab, "C6")
   expect tab.texts(css(".task")) == ["add 62", "spare"]

@@ -54,7 +54,7 @@ test "a thirteenth glass can't be brought out, and the page says why" {
 
 test "the last glass can't be put away, and the warning counts just that one" {
   tab = open_tab("/")
-  toggle(tab, cupboard.lay(0)[1..])
+  toggle(tab, cupboard.ready_made(0)[1..])
   tab.click("Cupboard")
   tab.press_in(on_shelf(:ruby_balloon), "enter")
   expect tab.is_visible("The table needs at least one glass, so the last can’t be put away.")

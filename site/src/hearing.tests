@@ -63,11 +63,11 @@ test "with other glasses, only those that are still out ring on, and no finger s
   expect tab.count(css(".finger")) == 0
   heard = Speaker.sing.calls[count..].map(call => call.args.piece)
   hushed = Speaker.hush.calls.map(call => call.args.piece)
-  for place, piece in cupboard.lay(0) {
+  for place, piece in cupboard.ready_made(0) {
     stays = names(tab)[place] == piece.label
     expect (glow(tab, place + 1) > 0.0) == stays
     expect heard.has(piece) == stays and hushed.has(piece) == not stays
   }
 
-  expect heard.all(piece => cupboard.lay(0).has(piece))
+  expect heard.all(piece => cupboard.ready_made(0).has(piece))
 }

@@ -59,7 +59,7 @@ test "one glass stands in the middle with the jug, at its usual size" {
   (width, height) = each((1280, 800), (360, 780))
   tab.resize(width, height)
   usual = tab.bounding_box(on_glass(1, "")).width
-  toggle(tab, cupboard.lay(0)[1..])
+  toggle(tab, cupboard.ready_made(0)[1..])
   (glass, jug) = (tab.bounding_box(on_glass(1, "")), tab.bounding_box(css("#jug")))
   expect (glass.width - usual).abs() < 0.1 and (glass.x + right(jug) - F64(width)).abs() < 1.0
 }

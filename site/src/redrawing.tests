@@ -152,7 +152,7 @@ fn faults(tab: BrowserTab) -> (Int, Bool) {
 test "whatever she does at the cupboard, redrawing is offered just when it would help" {
   set_time_limit(480s)
   tab = open_tab("/")
-  var chance = random.new(1), pieces = cupboard.lay(0), gains = Set<(Bool, Bool)>()
+  var chance = random.new(1), pieces = cupboard.ready_made(0), gains = Set<(Bool, Bool)>()
   for _ in 0..40 {
     (lowest, shelf) = [(65, 0), (77, 8)][chance.below(2)]
     notes: List<Note> = List.filled_by(8, _ => lowest + chance.below(12)) + [91]

@@ -15,22 +15,22 @@ pub fn plan_for(pieces: [Piece], tune: Tune) -> Plan {
   claim terminates
   claim never panics
   claim accounts_for(result, tune)
-  claim result.notes() == served(glassware(cupboard.shelved(pieces)), tune.notes())
+  claim result.notes() == served(glassware(cupboard.in_order(pieces)), tune.notes())
   claim if are_different(pieces) { is_best(glassware(pieces), result, tune.notes()) }
   claim if are_different(pieces) { is_fair(glassware(pieces), result, tune) }
   claim agree(
     pieces,
     result,
-    cupboard.shelved(pieces),
-    Plan.for_tune(glasses_of(cupboard.shelved(pieces)), tune),
+    cupboard.in_order(pieces),
+    Plan.for_tune(glasses_of(cupboard.in_order(pieces)), tune),
   )
 
-  shelved = cupboard.shelved(pieces)
-  plan = Plan.for_tune(glasses_of(shelved), tune)
-  placed = plan.moved(shelved.map(piece => place_of(pieces, piece)))
+  ordered = cupboard.in_order(pieces)
+  plan = Plan.for_tune(glasses_of(ordered), tune)
+  placed = plan.moved(ordered.map(piece => place_of(pieces, piece)))
   proof if are_different(pieces) {
-    is_best_in_any_order(pieces, placed, shelved, plan, tune.notes())
-    is_fair_in_any_order(pieces, placed, shelved, plan, tune)
+    is_best_in_any_order(pieces, placed, ordered, plan, tune.notes())
+    is_fair_in_any_order(pieces, placed, ordered, plan, tune)
   }
 
   placed
@@ -65,7 +65,7 @@ pub proof fn moving_changes_no_note_or_line(before: List<Piece>, after: List<Pie
   claim agree(before, plan_for(before, tune), after, plan_for(after, tune))
 
   filter_same(Piece.all, piece => before.has(piece), piece => after.has(piece))
-  prove cupboard.shelved(before) == cupboard.shelved(after)
+  prove cupboard.in_order(before) == cupboard.in_order(after)
 }
 
 pub proof fn warns_just_when_the_tune_does_not_fit(pieces: List<Piece>, tune: Tune) {

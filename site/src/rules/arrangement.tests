@@ -20,7 +20,7 @@ test "a note that takes the same water in two glasses stays with one of them" {
 }
 
 test "a table of nine is planned just as it stands" (setting: cupboard.Setting) {
-  pieces = cupboard.lay(setting)
+  pieces = cupboard.ready_made(setting)
   for song in songs {
     expect plan_for(pieces, song) == Plan.for_tune(glasses_of(pieces), song)
   }

@@ -2,9 +2,9 @@
 import ./glass { Glass }
 import ./shape { Shape }
 
-pub const places = 9
-
-// The cupboard has two glasses for each place, and each bit of a setting picks one of them.
+// The cupboard's glasses come in pairs of about the same pitch. A ready-made table has one of each
+// pair, and each bit of its setting says which.
+const pairs = 9
 pub const settings = 512
 pub type Setting = Int where 0 <= it < settings
 
@@ -46,8 +46,8 @@ pub fn Piece.glass(self) -> Glass {
   Glass { highest: @highest, span: @span, capacity: @capacity }
 }
 
-pub fn lay(setting: Setting) -> List<Piece> {
-  List.filled_by(places, place => Piece.all[2 * place + ((setting >> place) & 1)])
+pub fn ready_made(setting: Setting) -> List<Piece> {
+  List.filled_by(pairs, pair => Piece.all[2 * pair + ((setting >> pair) & 1)])
 }
 
 pub fn glasses_of(pieces: [Piece]) -> List<Glass> {
@@ -66,7 +66,7 @@ pub spec fn are_different(pieces: [Piece]) -> Bool {
 }
 
 // The same glasses, in the order that the cupboard keeps them.
-pub fn shelved(pieces: [Piece]) -> List<Piece> {
+pub fn in_order(pieces: [Piece]) -> List<Piece> {
   claim are_different(result)
   claim every piece: Piece { result.has(piece) == pieces.has(piece) }
 

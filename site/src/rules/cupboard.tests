@@ -8,7 +8,7 @@ import ./water
 const short_songs: List<Written> = songs.filter(song => song.title != "Silent Night")
 
 test "every other song can be played on the first table, in its own key" {
-  glasses = glasses_of(lay(0))
+  glasses = glasses_of(ready_made(0))
   expect short_songs
       .filter(song => Plan(glasses, song.notes()).trouble(glasses) is not none)
       .map(song => song.title)
@@ -19,14 +19,14 @@ test "every other song can be played on every table of nine, in some key" {
   set_time_limit(120s)
   for setting in 0..settings {
     for song in short_songs {
-      expect plan.nearest_shift(glasses_of(lay(setting)), song, 0) is not none
+      expect plan.nearest_shift(glasses_of(ready_made(setting)), song, 0) is not none
     }
   }
 }
 
 test "the jug fills no more than half of any table" {
   for setting in 0..settings {
-    expect glasses_of(lay(setting)).sum(glass => glass.capacity) >= 2 * water.total_drops
+    expect glasses_of(ready_made(setting)).sum(glass => glass.capacity) >= 2 * water.total_drops
   }
 }
 
@@ -41,7 +41,7 @@ test "a glass counts as reaching just the notes that it can be brought in tune w
 }
 
 test "each setting lays a different table, and no table has two glasses alike" {
-  tables = List.filled_by(settings, setting => glasses_of(lay(setting)))
+  tables = List.filled_by(settings, setting => glasses_of(ready_made(setting)))
   expect Set.of(tables).size == 512
   expect tables.all(glasses => Set.of(glasses).size == 9)
 }

@@ -112,7 +112,7 @@ pub fn Lines.new(pieces: [Piece], tune: Tune) -> Lines {
   notes = tune.notes()
   holders = notes.map(note => plan.part_for(note).map(part => pieces[part.place]))
   proof a_fresh_plan_makes_lines(pieces, plan, tune, notes, holders)
-  proof a_fresh_plan_serves_in_turn(pieces, cupboard.shelved(pieces), plan, notes, holders)
+  proof a_fresh_plan_serves_in_turn(pieces, cupboard.in_order(pieces), plan, notes, holders)
   proof serving_in_turn_skips_fewest(pieces, tune, notes, holders)
   Lines { pieces, notes, holders }
 }
@@ -265,18 +265,18 @@ fn rescue(pieces: [Piece], notes: [Note], before: [Piece?], patched: [Piece?]) -
   if is_complete and drops_for(notes, patched) <= total_drops { return none }
 
   // In the cupboard's order, so that a tie doesn't depend on where the glasses stand.
-  shelved = cupboard.shelved(pieces)
-  homes = before.map(holder => shelved.find(try holder))
-  found = reassign(glasses_of(shelved), notes, homes)
+  ordered = cupboard.in_order(pieces)
+  homes = before.map(holder => ordered.find(try holder))
+  found = reassign(glasses_of(ordered), notes, homes)
   prove every other: List<Piece?> {
     if is_whole(pieces, notes, other) { found is not none }
   } by {
-    holders_make_an_assignment(shelved, notes, other)
+    holders_make_an_assignment(ordered, notes, other)
   }
 
   places = try found
-  holders = places.map(place => some(shelved[place]))
-  proof the_search_finds_the_gentlest(pieces, shelved, notes, before, homes, places, holders)
+  holders = places.map(place => some(ordered[place]))
+  proof the_search_finds_the_gentlest(pieces, ordered, notes, before, homes, places, holders)
   if is_complete and drops_for(notes, holders) > total_drops { none } else { holders }
 }
 

@@ -26,8 +26,9 @@ test "a line moves over for a note only if that makes the tune whole" {
   expect lines.holders[1] == holder
 }
 
-// The ticket's four rules, for `piece` having just come or gone.
-fn by_the_ticket(before: Lines, pieces: [Piece], piece: Piece) -> List<Piece?> {
+// What happens if no line has to move, when `piece` has just come or gone. One that comes takes the
+// first note that it can, and the note of one that goes passes to the spare that takes least water.
+fn with_no_line_moved(before: Lines, pieces: [Piece], piece: Piece) -> List<Piece?> {
   var holders = before.holders
   for i, note in before.notes {
     if pieces.has(piece) and holders[i] is none and piece.glass().reaches(note) {
@@ -72,12 +73,12 @@ fn faults(before: Lines, pieces: [Piece], holders: [Piece?]) -> ((Bool, Bool), I
 test "a long evening at the cupboard agrees with trying every assignment" (seed: u8) {
   var chance = random.new(seed)
   written = List.filled_by(6, _ => pitch.name(65 + chance.below(14))).join(" ")
-  var lines = Lines(cupboard.lay(0), tune.parse("", written))
+  var lines = Lines(cupboard.ready_made(0), tune.parse("", written))
   for _ in 0..30 {
     piece = Piece.all[chance.below(14)]
     var pieces = toggled(lines.pieces, piece) else continue
     after = lines.kept_on(pieces)
-    plain = by_the_ticket(lines, pieces, piece)
+    plain = with_no_line_moved(lines, pieces, piece)
     least = every_assignment(pieces, lines.notes).map(way => faults(lines, pieces, way)).min()
     if least is some(best) and best.0 < faults(lines, pieces, plain).0 {
       expect faults(lines, pieces, after.holders) == best

@@ -17,7 +17,7 @@ pub type Tabletop { pub readonly pieces: List<Piece>, pub readonly water: Water 
 
 // Each glass begins a quarter full, from the same jug.
 pub fn Tabletop.after_dinner(setting: Setting) -> Tabletop {
-  pieces = cupboard.lay(setting)
+  pieces = cupboard.ready_made(setting)
   var water = Water(glasses_of(pieces))
   for place, piece in pieces { _ = water.pour(place, piece.capacity / 4) }
   Tabletop { pieces, water }

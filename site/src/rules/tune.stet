@@ -12,6 +12,10 @@ pub data Tune { title: Text, steps: List<Step> }
 pub const max_shift = 24
 pub type Shift = Int where -max_shift <= it <= max_shift
 
+pub fn describe_shift(semitones: Int) -> Text {
+  semitones.abs().with_noun("semitone", "semitones") + if semitones > 0 { " up" } else { " down" }
+}
+
 // A tune in its own key, which leaves room for every shift at both ends of the scale.
 pub type Written = Tune where it.steps.all(step => has_room(step.note))
 

@@ -9,7 +9,7 @@ test "wherever the water is, the errands bring every glass to its line if there'
   song: u8,
   pours: [u8; 9],
 ) {
-  glasses = cupboard.glasses_of(cupboard.lay(setting))
+  glasses = cupboard.glasses_of(cupboard.ready_made(setting))
   tune = songs[Int(song) % songs.size].transposed(shift)
   plan = Plan(glasses, tune.notes())
   var water = Water(glasses)

@@ -8,8 +8,8 @@ pub live pieces = @top.pieces
 pub live water = @top.water
 pub live glasses = cupboard.glasses_of(@pieces)
 
-// This stays the same however the glasses are arranged.
-pub live shelved = cupboard.shelved(@pieces)
+// Which glasses are out. It stays the same however they're arranged.
+pub live selection = cupboard.in_order(@pieces)
 
 pub fn pour(place: Int, drops: Int) -> Int { @top.pour(place, drops) }
 
@@ -19,6 +19,6 @@ pub fn lay(pieces: [Piece]) { @top.lay(pieces) }
 pub fn change_glasses() {
   others = List
     .filled_by(cupboard.settings, number => Setting(number))
-    .filter(setting => cupboard.lay(setting) != @shelved)
+    .filter(setting => cupboard.ready_made(setting) != @selection)
   @top = Tabletop.after_dinner(others[Random.below(others.size)])
 }

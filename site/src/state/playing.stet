@@ -7,7 +7,7 @@ import ../sound/speaker { Speaker }
 import ./dinner
 import ./recital
 
-pub var rims = Rims(cupboard.places)
+pub var rims = Rims(dinner.pieces.size)
 pub var has_made_a_tone = false
 
 pub fn touch(pointer: Int, place: Int, x: F64, y: F64) {

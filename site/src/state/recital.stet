@@ -29,7 +29,7 @@ pub fn stop_toast() { raise_a_toast.stop() }
 
 // She keeps her place if the glasses only change places.
 task follow_the_tune {
-  restart on song.tune, dinner.shelved
+  restart on song.tune, dinner.selection
 
   start_over()
 }

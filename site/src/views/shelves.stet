@@ -12,7 +12,7 @@ pub view Shelves(on.close) {
   <dialog.Dialog class="cupboard" aria-label="The cupboard" on.close={on.close()}>
     <h2>"The cupboard"</h2>
     <div class="shelves">
-      for piece in Piece.all { <Shelved piece={piece}/> }
+      for piece in Piece.all { <GlassButton piece={piece}/> }
     </div>
     <footer>
       <p id="room-left" role="status">{describe_room(dinner.pieces.size)}</p>
@@ -21,7 +21,8 @@ pub view Shelves(on.close) {
   </dialog.Dialog>
 }
 
-view Shelved(piece: Piece) {
+// A glass keeps its place on the shelves, whether it's out or not.
+view GlassButton(piece: Piece) {
   live place = dinner.pieces.find(piece)
   live is_stuck = not arranging.can_toggle(piece)
 

@@ -18,14 +18,14 @@ pub proof fn carries_over(from: [Piece], to: [Piece], notes: [Note], places: [In
 proof fn is_best_in_any_order(
   pieces: [Piece],
   placed: Plan,
-  shelved: [Piece],
+  ordered: [Piece],
   plan: Plan,
   notes: [Note],
 ) {
-  require max(max(pieces.size, shelved.size), notes.size) <= Size.max_items()
-  require every piece: Piece { pieces.has(piece) == shelved.has(piece) }
-  require are_different(pieces) and are_different(shelved) and agree(pieces, placed, shelved, plan)
-  require is_best(glassware(shelved), plan, notes)
+  require max(max(pieces.size, ordered.size), notes.size) <= Size.max_items()
+  require every piece: Piece { pieces.has(piece) == ordered.has(piece) }
+  require are_different(pieces) and are_different(ordered) and agree(pieces, placed, ordered, plan)
+  require is_best(glassware(ordered), plan, notes)
   claim is_best(glassware(pieces), placed, notes)
 
   prove placed.notes() == plan.notes()
@@ -35,25 +35,25 @@ proof fn is_best_in_any_order(
       plan.drops <= drops_needed(glassware(pieces), plan.notes(), other)
     }
   } by {
-    carries_over(pieces, shelved, plan.notes(), other)
+    carries_over(pieces, ordered, plan.notes(), other)
   }
 
   prove every other: List<Int> {
     if is_assignment(glassware(pieces), notes, other) { plan.notes() == notes }
   } by {
-    carries_over(pieces, shelved, notes, other)
+    carries_over(pieces, ordered, notes, other)
   }
 }
 
 proof fn is_fair_in_any_order(
   pieces: [Piece],
   placed: Plan,
-  shelved: [Piece],
+  ordered: [Piece],
   plan: Plan,
   tune: Tune,
 ) {
-  require every piece: Piece { pieces.has(piece) == shelved.has(piece) }
-  require are_different(pieces) and agree(pieces, placed, shelved, plan)
-  require is_fair(glassware(shelved), plan, tune)
+  require every piece: Piece { pieces.has(piece) == ordered.has(piece) }
+  require are_different(pieces) and agree(pieces, placed, ordered, plan)
+  require is_fair(glassware(ordered), plan, tune)
   claim is_fair(glassware(pieces), placed, tune)
 }

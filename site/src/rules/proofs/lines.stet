@@ -66,19 +66,19 @@ proof fn a_fresh_plan_makes_lines(
 
 proof fn the_search_finds_the_gentlest(
   pieces: [Piece],
-  shelved: [Piece],
+  ordered: [Piece],
   notes: [Note],
   before: [Piece?],
   homes: [Int?],
   places: [Int],
   holders: [Piece?],
 ) {
-  spec glasses = glassware(shelved)
+  spec glasses = glassware(ordered)
 
-  require max(shelved.size, notes.size) <= Size.max_items() and are_different(shelved)
-  require every piece: Piece { pieces.has(piece) == shelved.has(piece) }
-  require before.size == notes.size and homes == before.map(holder => shelved.find(try holder))
-  require is_assignment(glasses, notes, places) and holders == holders_at(shelved, places)
+  require max(ordered.size, notes.size) <= Size.max_items() and are_different(ordered)
+  require every piece: Piece { pieces.has(piece) == ordered.has(piece) }
+  require before.size == notes.size and homes == before.map(holder => ordered.find(try holder))
+  require is_assignment(glasses, notes, places) and holders == holders_at(ordered, places)
   require every other: List<Int> {
     if is_assignment(glasses, notes, other) {
       is_as_gentle(
@@ -92,7 +92,7 @@ proof fn the_search_finds_the_gentlest(
 
   claim is_gentlest(pieces, notes, before, holders)
 
-  an_assignment_makes_holders(shelved, notes, places)
+  an_assignment_makes_holders(ordered, notes, places)
   prove at_home(homes, places) == lines_kept(before, holders)
   prove every other: List<Piece?> {
     if is_whole(pieces, notes, other) {
@@ -104,7 +104,7 @@ proof fn the_search_finds_the_gentlest(
       )
     }
   } by {
-    holders_make_an_assignment(shelved, notes, other)
-    prove at_home(homes, places_of(shelved, other)) == lines_kept(before, other)
+    holders_make_an_assignment(ordered, notes, other)
+    prove at_home(homes, places_of(ordered, other)) == lines_kept(before, other)
   }
 }

@@ -15,14 +15,14 @@ spec fn serves_in_turn(pieces: [Piece], notes: [Note], holders: [Piece?]) -> Boo
 
 proof fn a_fresh_plan_serves_in_turn(
   pieces: [Piece],
-  shelved: [Piece],
+  ordered: [Piece],
   plan: Plan,
   notes: [Note],
   holders: [Piece?],
 ) {
-  require max(shelved.size, notes.size) <= Size.max_items() and notes.all_distinct(note => note)
-  require every piece in pieces { shelved.has(piece) }
-  require plan.notes() == served(glassware(shelved), notes) and holders.size == notes.size
+  require max(ordered.size, notes.size) <= Size.max_items() and notes.all_distinct(note => note)
+  require every piece in pieces { ordered.has(piece) }
+  require plan.notes() == served(glassware(ordered), notes) and holders.size == notes.size
   require every i, note in notes { (holders[i] is not none) == plan.notes().has(note) }
   claim serves_in_turn(pieces, notes, holders)
 
@@ -33,7 +33,7 @@ proof fn a_fresh_plan_serves_in_turn(
       }
     }
   } by {
-    an_earlier_note_loses_its_glass(shelved, notes, other, i)
+    an_earlier_note_loses_its_glass(ordered, notes, other, i)
   }
 }
 
