@@ -3,7 +3,7 @@ import math { tau }
 import test_tabs { BrowserTab, css, open_tab, wait }
 import ./rules/cupboard { Piece }
 import ./sound/speaker { Speaker }
-import ./state/song { Manuscript }
+import ./state/writing { Manuscript }
 
 pub data QuietSpeaker {}
 

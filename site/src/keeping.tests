@@ -1,6 +1,7 @@
 import test_tabs { css, open_tab, wait }
 import ./helpers {
-  QuietSpeaker, drops, in_jug, laid, lines, on_glass, pour_to_lines, toggle, warning, write,
+  QuietSpeaker, drops, drops_in, hold_button, in_jug, laid, lines, on_glass, pour_to_lines,
+  store_tune, toggle, warning, write,
 }
 import ./sound/speaker { Speaker }
 
@@ -141,4 +142,22 @@ test "another tab's tune leaves her lines alone, unless it's the one that she's 
   expect tab.texts(css(".bead")) == ["2 C5"]
   write(other, "F")
   expect tab.texts(css(".bead")) == ["11 F5"]
+}
+
+test "if another tab rewrites her tune during a pour, her old lines go at once" {
+  tab = open_tab("/")
+  write(tab, "F")
+  toggle(tab, [:lime_claret])
+  hold_button(tab, "Take water from glass 4", 3s)
+  tab.click("Pour for me")
+  always(
+    () => tab.texts(css(".bead")).first() is some("4 F5" | "2 C5"),
+    () => {
+      store_tune(tab, "C G6")
+      wait(2s)
+    },
+  )
+
+  expect lines(tab) == "- C5 - - - - - - - -" and drops_in(tab, 2) == 89
+  expect warning(tab) == "No glass here can reach G6."
 }

@@ -3,7 +3,7 @@ import test_tabs { css, open_tab, role }
 import ./helpers { QuietSpeaker, lines, pour_to_lines, store_tune, toggle, warning, write }
 import ./rules/pitch
 import ./sound/speaker { Speaker }
-import ./state/song { Manuscript }
+import ./state/writing { Manuscript }
 
 with test_tabs, Speaker = QuietSpeaker {}
 

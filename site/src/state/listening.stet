@@ -1,4 +1,5 @@
 // The page plays the tune itself, on the glasses as they're tuned now.
+import ./planning
 import ./playing
 import ./song
 
@@ -22,7 +23,7 @@ pub action start() {
   for index, next in copy song.tune.steps {
     @step = index
     playing.lift(:ghost)
-    if song.plan.part_for(next.note) is some(part) { playing.circle(:ghost, part.place) }
+    if planning.plan.part_for(next.note) is some(part) { playing.circle(:ghost, part.place) }
     await sleep(half_beat * next.halves)
   }
 
@@ -30,7 +31,7 @@ pub action start() {
 }
 
 task stop_for_another_tune {
-  restart on song.tune, song.plan
+  restart on song.tune, planning.plan
 
   stop()
 }

@@ -2,8 +2,8 @@
 import ../rules/tuning { next_errand }
 import ../sound/speaker { Speaker }
 import ./dinner
+import ./planning
 import ./playing
-import ./song
 
 pub table Direction | sign: Int {
   to_glass          | 1
@@ -16,7 +16,7 @@ pub data Pour { place: Int, direction: Direction }
 pub var pour: Pour? = none
 pub var is_flowing = false
 
-pub live errand = next_errand(dinner.water, song.plan)
+pub live errand = next_errand(dinner.water, planning.plan)
 
 // A quick press moves one drop, and a long one a stream of them.
 pub action start(place: Int, direction: Direction) {
@@ -85,7 +85,7 @@ fn pause_at(place: Int) -> Duration {
 }
 
 fn distance_to_line(place: Int) -> Int? {
-  song.plan.part_at(place).map(part => (part.line - dinner.water.levels[place]).abs())
+  planning.plan.part_at(place).map(part => (part.line - dinner.water.levels[place]).abs())
 }
 
 // Returns false if no water could be moved.

@@ -1,15 +1,16 @@
 // The player's way through the tune.
 import ../rules/progress { Progress }
+import ./dinner
+import ./planning
 import ./playing
 import ./song
-import ./dinner
 
 pub var progress = Progress {}
 
-pub live step = @progress.next_step(song.tune, song.plan)
+pub live step = @progress.next_step(song.tune, planning.plan)
 
 pub live part = if @step is some(index) {
-  song.plan.part_for(song.tune.steps[index].note)
+  planning.plan.part_for(song.tune.steps[index].note)
 } else {
   none
 }
@@ -19,7 +20,7 @@ pub live is_finished = @has_begun and @step is none
 
 pub fn hear(pitches: [Int], seconds: F64) {
   if @is_finished { return }
-  @progress.hear(song.tune, song.plan, pitches, seconds)
+  @progress.hear(song.tune, planning.plan, pitches, seconds)
   if @is_finished { raise_a_toast() }
 }
 
@@ -38,7 +39,7 @@ action raise_a_toast() {
   restart if running
 
   await sleep(900ms)
-  for next in song.plan.parts.sorted_by(it => it.note) {
+  for next in planning.plan.parts.sorted_by(it => it.note) {
     playing.clink(next.place)
     await sleep(110ms)
   }

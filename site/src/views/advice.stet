@@ -3,10 +3,10 @@ import ../rules/pitch
 import ../rules/stroke { Pace }
 import ../state/dinner
 import ../state/listening
+import ../state/planning
 import ../state/playing
 import ../state/pouring
 import ../state/recital
-import ../state/song
 import ../state/waking
 
 const first_advice = "Press on a rim, and circle it steadily until it sings."
@@ -40,13 +40,13 @@ fn on_pouring() -> Text? {
     return "That glass is full, so it goes no lower."
   }
 
-  if song.plan.part_at(pour.place)?.line == drops { return "Right on the line." }
+  if planning.plan.part_at(pour.place)?.line == drops { return "Right on the line." }
   if dinner.water.jug == 0 { on_empty_jug() } else { none }
 }
 
 fn on_empty_jug() -> Text {
   for place, drops in dinner.water.levels {
-    if drops > (song.plan.part_at(place)?.line else 0) {
+    if drops > (planning.plan.part_at(place)?.line else 0) {
       return "The jug is empty. Hold − to take water from a glass that can spare it."
     }
   }
@@ -56,7 +56,7 @@ fn on_empty_jug() -> Text {
 
 fn on_listening() -> Text? {
   if listening.step is none { return none }
-  if song.plan.parts.all(part => song.is_tuned(part)) { return "This is how it goes." }
+  if planning.plan.parts.all(part => planning.is_tuned(part)) { return "This is how it goes." }
   "These glasses are out of tune. Pour to the lines, and listen again."
 }
 
@@ -91,7 +91,7 @@ fn on_next_note() -> Text? {
 
 fn on_finishing() -> Text? {
   if not recital.is_finished { return none }
-  if song.plan.left_out.is_empty() {
+  if planning.plan.left_out.is_empty() {
     "Bravo! You played the whole tune."
   } else {
     "Bravo! You played every note that has a glass."
@@ -99,7 +99,7 @@ fn on_finishing() -> Text? {
 }
 
 fn on_tuning() -> Text? {
-  part = try song.plan.parts.filter(it => not song.is_tuned(it)).min_by(it => it.place)
+  part = try planning.plan.parts.filter(it => not planning.is_tuned(it)).min_by(it => it.place)
   if dinner.water.levels[part.place] > part.line {
     return "Hold − under glass {part.place + 1} to bring it down to its line."
   }

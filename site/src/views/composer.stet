@@ -1,14 +1,15 @@
 // The dialog in which the player writes a tune of her own.
 import widgets/dialog
 import ../rules/tune { Misprint }
-import ../state/song { Manuscript }
+import ../state/arranging
+import ../state/writing { Manuscript }
 
 live verdict = check_draft()
 
 type Verdict = readable(steps: Int, notes: Int) | unreadable(Misprint)
 
 fn check_draft() -> Verdict {
-  parsed = tune.parse(song.draft.title, song.draft.notes) catch misprint {
+  parsed = tune.parse(writing.draft.title, writing.draft.notes) catch misprint {
     return :unreadable(misprint)
   }
 
@@ -18,13 +19,13 @@ fn check_draft() -> Verdict {
 pub view Composer(on.close) {
   fn submit() {
     if @verdict is :unreadable(_) { return }
-    song.save_draft()
+    arranging.save_tune()
     on.close()
   }
 
   // Its button goes, so the focus has to be put somewhere.
   fn go_back() {
-    song.discard_draft()
+    writing.discard_draft()
     Window.focus("notes")
   }
 
@@ -34,8 +35,8 @@ pub view Composer(on.close) {
       <label>
         "Title"
         <input
-          value={song.draft.title}
-          on.input={song.revise(Manuscript { ..song.draft, title: value })}
+          value={writing.draft.title}
+          on.input={writing.revise(Manuscript { ..writing.draft, title: value })}
           maxlength="60"
           placeholder="My tune"
         />
@@ -44,8 +45,8 @@ pub view Composer(on.close) {
         "Notes"
         <textarea
           id="notes"
-          value={song.draft.notes}
-          on.input={song.revise(Manuscript { ..song.draft, notes: value })}
+          value={writing.draft.notes}
+          on.input={writing.revise(Manuscript { ..writing.draft, notes: value })}
           placeholder="E D C D | E E E- | D D D- | E G G-"
           spellcheck="false"
           autofocus
@@ -60,7 +61,7 @@ pub view Composer(on.close) {
         <dt>"C/ C."</dt><dd>"Half a beat, and a beat and a half"</dd>
       </dl>
       <footer>
-        if song.hides_saved_tune {
+        if writing.hides_saved_tune {
           <button type="button" on.click={go_back()}>"Back to saved tune"</button>
         }
         <button type="button" on.click={on.close()}>"Close"</button>

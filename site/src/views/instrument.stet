@@ -8,10 +8,10 @@ import ../rules/rims { Finger }
 import ../rules/shape { Ring }
 import ../state/dinner
 import ../state/listening
+import ../state/planning
 import ../state/playing
 import ../state/pouring
 import ../state/recital
-import ../state/song
 import ./glassware { Circle, Shadow, StillWater, Wineglass }
 import ./jug { TippedJug }
 import ./outline { flattening }
@@ -26,7 +26,7 @@ pub view Instrument(place: Int, piece: Piece) {
   live rim = piece.shape.top()
   live is_next = recital.part is some(part)
     and part.place == place
-    and (song.is_tuned(part) or not playing.has_made_a_tone)
+    and (planning.is_tuned(part) or not playing.has_made_a_tone)
 
   fn touch(event: PointerEvent) {
     (x, y) = from_middle(@rim, event)
@@ -53,7 +53,7 @@ pub view Instrument(place: Int, piece: Piece) {
     <Wineglass shape={piece.shape}>
       <StillWater shape={piece.shape} drops={@drops} capacity={piece.capacity}/>
     </Wineglass>
-    if song.plan.part_at(place) is some(part) { <FillLine piece={piece} part={part}/> }
+    if planning.plan.part_at(place) is some(part) { <FillLine piece={piece} part={part}/> }
     if @tone > 0.0 {
       <g class="ringing" opacity={@tone.to_fixed(2)}><Ringing piece={piece} drops={@drops}/></g>
     }
@@ -77,7 +77,7 @@ fn from_middle(rim: Ring, event: PointerEvent) -> (F64, F64) {
 view FillLine(piece: Piece, part: Part) {
   live ring = piece.shape.ring(piece.shape.surface_at(part.line, piece.capacity))
 
-  <g class="fill-line" class.tuned={song.is_tuned(part)}>
+  <g class="fill-line" class.tuned={planning.is_tuned(part)}>
     <Circle ring={@ring}/>
     <path d={outline.near_side(@ring)}/>
     <text y={@ring.radius * flattening - @ring.height - 6.0}>{pitch.name(part.note)}</text>

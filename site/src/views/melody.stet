@@ -4,6 +4,7 @@ import ../rules/pitch
 import ../rules/tune { Step }
 import ../state/dinner
 import ../state/listening
+import ../state/planning
 import ../state/recital
 import ../state/song
 
@@ -36,7 +37,7 @@ pub view Melody() {
 }
 
 view Bead(index: Int, step: Step, height: F64) {
-  live part = song.plan.part_for(step.note)
+  live part = planning.plan.part_for(step.note)
   live is_next = @current == index
   live share = if recital.step == index { recital.progress.share } else { 0.0 }
 
@@ -51,7 +52,7 @@ view Bead(index: Int, step: Step, height: F64) {
       <span
         class="bead"
         class.two-digits={part.place + 1 >= 10}
-        class.tuned={song.is_tuned(part)}
+        class.tuned={planning.is_tuned(part)}
         style.--hue="{dinner.pieces[part.place].hue}"
       >
         <b>"{part.place + 1}"</b> " " <small>{pitch.name(step.note)}</small>

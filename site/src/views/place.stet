@@ -6,8 +6,8 @@ import ../rules/keys
 import ../rules/pitch
 import ../state/arranging
 import ../state/dinner
+import ../state/planning
 import ../state/recital
-import ../state/song
 import ./shelves { range_of }
 import ./glassware
 import ./instrument { Instrument }
@@ -93,9 +93,9 @@ view Sounding(cents: Int) {
 }
 
 view Task(place: Int, drops: Int) {
-  match song.plan.part_at(place) {
+  match planning.plan.part_at(place) {
     none => <small class="task">"spare"</small>
-    some(part) if song.is_tuned(part) => <small class="task tuned">"in tune"</small>
+    some(part) if planning.is_tuned(part) => <small class="task tuned">"in tune"</small>
     some(part) if drops < part.line => <small class="task to-do">"add {part.line - drops}"</small>
     some(part) => <small class="task to-do">"take out {drops - part.line}"</small>
   }

@@ -1,7 +1,9 @@
 // The sheet that has the tune on it, and the controls for choosing one.
 import icons { Icon }
 import ../rules/tune { describe_shift, max_shift }
+import ../state/arranging
 import ../state/listening
+import ../state/planning
 import ../state/playing
 import ../state/pouring
 import ../state/recital
@@ -35,7 +37,7 @@ pub view Score() {
       <ListenButton/>
     </div>
     <Melody/>
-    if song.trouble is some(trouble) { <Warning trouble={trouble}/> }
+    if planning.trouble is some(trouble) { <Warning trouble={trouble}/> }
     if @is_composing { <Composer on.close={@is_composing = false}/> }
   </section>
 }
@@ -45,7 +47,7 @@ view TunePicker() {
   <select
     aria-label="Tune"
     value={song.choice}
-    on.change={song.choose(value)}
+    on.change={arranging.pick_tune(value)}
     on.pointerdown={playing.lift_keys()}
     on.keydown={if may_open_list(event) { playing.lift_keys() }}
   >
@@ -62,7 +64,7 @@ view ListenButton() {
 
   <button
     class="primary"
-    disabled={song.plan.parts.is_empty()}
+    disabled={planning.plan.parts.is_empty()}
     on.click={if @is_playing { listening.stop() } else { listening.start() }}
   >
     <Icon name={if @is_playing { icons.square } else { icons.play }}/>

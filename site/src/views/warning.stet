@@ -6,31 +6,32 @@ import ../rules/tune { describe_shift }
 import ../rules/water { total_drops }
 import ../state/arranging
 import ../state/dinner
+import ../state/planning
 import ../state/song
 
 pub view Warning(trouble: Trouble) {
   <div class="trouble">
     <p role="alert">
       {explain(trouble)}
-      if song.better_shift is none {
+      if planning.better_shift is none {
         glasses = if dinner.pieces.size == 1 { "this glass" } else { "these glasses" }
         " No other key suits {glasses} either."
       }
-      if song.offer is none { " {say_no_table_fits()}" }
+      if planning.offer is none { " {say_no_table_fits()}" }
     </p>
-    if song.better_shift is some(shift) {
+    if planning.better_shift is some(shift) {
       <button class="small" on.click={song.transpose_to(shift)}>
         "Move it {describe_shift(shift - song.shift)}"
       </button>
     }
-    if song.offer is some(offer) {
+    if planning.offer is some(offer) {
       <button class="small" on.click={arranging.accept(offer)}>
         "Lay the table for this tune"
         if offer.shift != song.shift { ", {describe_shift(offer.shift - song.shift)}" }
       </button>
     }
     // It's last, so that no other button slides under a second click as it goes.
-    if song.is_worth_redrawing {
+    if planning.is_worth_redrawing {
       <button class="small" on.click={arranging.redraw_lines()}>"Redraw the lines"</button>
     }
   </div>
@@ -45,7 +46,7 @@ fn explain(trouble: Trouble) -> Text {
   var reasons = reasons_for_skipping(trouble)
   if trouble.lacks_water {
     taker = if reasons.is_empty() { "This key takes" } else { "The notes that have a glass take" }
-    reasons.push("{taker} {song.plan.drops} drops, and there are only {total_drops}.")
+    reasons.push("{taker} {planning.plan.drops} drops, and there are only {total_drops}.")
   }
 
   reasons.join(" ")
@@ -69,7 +70,7 @@ fn reasons_for_skipping(trouble: Trouble) -> List<Text> {
 }
 
 fn explain_crowding(notes: [Note]) -> Text {
-  if song.is_worth_redrawing {
+  if planning.is_worth_redrawing {
     return "{names(notes, "and")} {if notes.size == 1 { "has" } else { "have" }} no glass."
   }
 
