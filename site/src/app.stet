@@ -19,11 +19,10 @@ with Speaker = WebSpeaker {}
 view Page() {
   <main
     class="room dark"
-    // A mouse may start the sound as it's pressed, but a finger only as it's lifted.
     on.pointerdown={waking.press(is_touch: event.touch or event.pen)}
-    on.pointerup={Speaker.wake()}
+    on.pointerup={waking.ask_for_sound()}
     // A screen reader may send only a click.
-    on.click={Speaker.wake()}
+    on.click={waking.ask_for_sound()}
     on.keydown={press_key(event)}
     on.keyup={playing.lift(:keyboard(event.code))}
   >
@@ -59,16 +58,13 @@ view CupboardButton() {
 }
 
 view SoundButton() {
-  var is_muted = false
-
-  fn toggle() {
-    @is_muted = not @is_muted
-    Speaker.wake()
-    Speaker.set_muted(@is_muted)
-  }
-
-  <button class="ghost icon" aria-label="Mute" aria-pressed={@is_muted} on.click={toggle()}>
-    <Icon name={if @is_muted { icons.volume_x } else { icons.volume_2 }}/>
+  <button
+    class="ghost icon"
+    aria-label="Mute"
+    aria-pressed={waking.is_muted}
+    on.click={waking.toggle_mute()}
+  >
+    <Icon name={if waking.is_muted { icons.volume_x } else { icons.volume_2 }}/>
   </button>
 }
 
@@ -94,26 +90,10 @@ view KeysHint() {
 
 fn press_key(event: KeyEvent) {
   waking.press()
-  if event.ctrl or event.alt or event.meta { return }
-  number = number_on_key(event) else number_for_letter(event, dinner.pieces.size) else return
+  number = keys.number_for(event, dinner.pieces.size) else return
 
   // Otherwise the list of tunes would search for a title that begins with it.
   event.prevent_default()
   if event.repeat or number > dinner.pieces.size { return }
   if number == 0 { playing.dip() } else { playing.circle(:keyboard(event.code), number - 1) }
-}
-
-// The top row goes by where a key is, since some layouts need Shift for their digits. The keypad
-// goes by what it types, since its keys are arrows without Num Lock.
-fn number_on_key(event: KeyEvent) -> Int? {
-  if event.code == "Numpad{event.key}" { return event.key.to_int() }
-  event.code.strip_prefix("Digit")?.to_int()
-}
-
-// A letter goes by what it types, since that's what its card shows, unless the keyboard has another
-// alphabet. It's left to the browser if its place has no glass.
-fn number_for_letter(event: KeyEvent, glasses: Int) -> Int? {
-  is_ascii = event.key.bytes.all(byte => byte < 128)
-  place = try keys.place_of(if is_ascii { event.key } else { try event.code.strip_prefix("Key") })
-  if keys.digits <= place < glasses { place + 1 } else { none }
 }

@@ -5,10 +5,16 @@ import ./rules/cupboard { Piece }
 import ./sound/speaker { Speaker }
 import ./state/writing { Manuscript }
 
-pub data QuietSpeaker {}
+pub data QuietSpeaker { holds_back: Bool = false }
 
 pub QuietSpeaker is Speaker {
   fn wake(self) {}
+
+  // It never changes its mind, so there's no use in waiting.
+  fn wait_until(self, is_held_back: Bool) -> Speaker.wait_until {
+    if is_held_back == @holds_back { :ok } else { :timed_out }
+  }
+
   fn sing(self, _piece: Piece, _pan: F64, _hertz: F64, _tone: F64, _squeak: F64) {}
   fn clink(self, _piece: Piece, _hertz: F64) {}
   fn hush(self, _piece: Piece) {}

@@ -5,6 +5,10 @@ pub port Speaker {
   // A browser allows sound only once this is called from a press or a key.
   wake()
 
+  // Waits until the sound is held back, or until it isn't. It's held back while it has been asked
+  // for, and the browser isn't playing it.
+  wait_until(is_held_back: Bool) within forever
+
   // Sets how a glass sounds now. It fades by itself unless this is called again soon. `pan` goes
   // from -1 at the left to 1 at the right.
   sing(piece: Piece, pan: F64, hertz: F64, tone: F64, squeak: F64)

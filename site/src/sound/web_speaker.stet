@@ -8,13 +8,15 @@ var room: Room? = none
 var singers = Map<Piece, Singer>()
 var chimes = Map<Piece, Chime>()
 
-// True while the sound has been asked for, and the browser isn't playing it.
-pub var is_held_back = false
-
 pub data WebSpeaker {}
 
 pub WebSpeaker is Speaker {
   fn wake(self) { start() }
+
+  fn wait_until(self, is_held_back: Bool) -> Speaker.wait_until {
+    await follow_the_browser(is_held_back)
+    :ok
+  }
 
   fn sing(self, piece: Piece, pan: F64, hertz: F64, tone: F64, squeak: F64) {
     if singer_for(piece, pan, hertz) is some(singer) { singer.sing(pan, hertz, tone, squeak) }
@@ -46,15 +48,10 @@ action start() {
   await context.resume() catch e { Log.line("The sound couldn't be started: {e}") }
 }
 
-// A browser may also take the sound away again, as for a phone call.
-task follow_the_browser {
-  run while @room is not none
-
+fn follow_the_browser(is_held_back: Bool) {
+  if is_held_back { await until @room is not none }
   context = @room?.context else return
-  loop {
-    @is_held_back = context.state != :running
-    _ = await context.next_statechange()
-  }
+  while (context.state != :running) != is_held_back { _ = await context.next_statechange() }
 }
 
 fn singer_for(piece: Piece, pan: F64, hertz: F64) -> Singer? {

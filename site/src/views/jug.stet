@@ -2,9 +2,9 @@
 import icons { Icon }
 import ../rules/cupboard { Piece }
 import ../rules/water { total_drops }
-import ../sound/speaker { Speaker }
 import ../state/dinner
 import ../state/pouring { Direction }
+import ../state/waking
 import ./glassware { Jug, Shadow, StillWater, jug_shape }
 import ./outline
 
@@ -53,8 +53,7 @@ pub view TippedJug(piece: Piece, drops: Int, direction: Direction) {
 // It pours for as long as it's held. A screen reader sends only a click, which pours one drop.
 pub view PourButton(place: Int, direction: Direction) {
   fn start() {
-    // The page wakes the speaker for this press too, but only after the first drop has fallen.
-    Speaker.wake()
+    waking.ask_for_sound()
     pouring.start(place, direction)
   }
 
