@@ -1,5 +1,6 @@
+import ./lines { Lines }
 import ./pitch
-import ./plan { Plan }
+import ./plan
 import ./songbook { songs }
 import ./tune { Written }
 import ./water
@@ -10,7 +11,7 @@ const short_songs: List<Written> = songs.filter(song => song.title != "Silent Ni
 test "every other song can be played on the first table, in its own key" {
   glasses = glasses_of(ready_made(0))
   expect short_songs
-      .filter(song => Plan(glasses, song.notes()).trouble(glasses) is not none)
+      .filter(song => Lines(ready_made(0), song).plan().trouble(glasses) is not none)
       .map(song => song.title)
     == []
 }

@@ -1,14 +1,22 @@
-// The lines that she sees, which outlast a visit to the cupboard.
-import ./arrangement { place_of, plan_for }
+// Which glass has which note: the lines that she sees, which outlast a visit to the cupboard.
+//
+// `Lines.holders` is the real record. It names each glass, so it stays true as they move. Two other
+// shapes lie on either side of it, and neither is ever stored:
+// - A search answers with an assignment, which is a list of places. It works on any row of glasses,
+//   so the same one also tries other keys and the whole cupboard.
+// - `Lines.plan` gives a Plan, since the water, the keys and the page all know a glass by its
+//   place.
+import ./arrangement { place_of }
 import ./assignment { at_home, drops_needed, is_as_gentle, is_assignment, reassign }
 import ./cupboard { Piece, are_different, glasses_of, glassware }
 import ./pitch { Note }
-import ./plan { Part, Plan, accounts_for, are_ranked, are_sound, is_fair, is_playable }
-import ./serving { served }
+import ./plan { Part, Plan, are_sound, is_playable }
+import ./serving { serve, served }
 import ./tabletop
-import ./tune { Tune }
+import ./tune { Tune, are_ranked }
 import ./water { total_drops }
 
+part proofs/fresh
 part proofs/lines
 part proofs/skipping
 
@@ -95,26 +103,66 @@ spec fn is_gentlest(pieces: [Piece], notes: [Note], before: [Piece?], after: [Pi
   }
 }
 
-// Draws them all afresh, for the least water.
-pub fn Lines.new(pieces: [Piece], tune: Tune) -> Lines {
-  require tabletop.can_lay(pieces)
-  claim never panics
-  claim result.pieces == pieces and result.notes == tune.notes()
-  claim skips_fewest(pieces, tune, result.notes, result.holders)
-  claim every i, note in result.notes {
-    match plan_for(pieces, tune).part_for(note) {
-      some(part) => result.holders[i] == pieces[part.place]
-      none => result.holders[i] is none
+// A note never goes without while a glass that reaches it is spare, or has a note that's played
+// less.
+spec fn is_fair(pieces: [Piece], tune: Tune, notes: [Note], holders: [Piece?]) -> Bool {
+  every i, note in notes {
+    every piece in pieces {
+      if holders[i] is none and piece.glass().reaches(note) {
+        any rival in 0..notes.size {
+          holders[rival] == piece and tune.times_played(notes[rival]) >= tune.times_played(note)
+        }
+      }
     }
   }
+}
 
-  plan = plan_for(pieces, tune)
-  notes = tune.notes()
-  holders = notes.map(note => plan.part_for(note).map(part => pieces[part.place]))
-  proof a_fresh_plan_makes_lines(pieces, plan, tune, notes, holders)
-  proof a_fresh_plan_serves_in_turn(pieces, cupboard.in_order(pieces), plan, notes, holders)
+// No other way to give glasses to the same notes takes less.
+spec fn takes_least_water(pieces: [Piece], notes: [Note], holders: [Piece?]) -> Bool {
+  every other: List<Piece?> {
+    if are_held(pieces, notes, other) and hold_the_same_notes(holders, other) {
+      water_in(notes, holders) <= water_in(notes, other)
+    }
+  }
+}
+
+spec fn hold_the_same_notes(holders: [Piece?], other: [Piece?]) -> Bool {
+  other.size == holders.size
+    and every i, holder in holders { (holder is none) == (other[i] is none) }
+}
+
+// Draws them all afresh, for the least water. Two glasses may need the same water for a note, and
+// then the earlier one gets it. So this goes in the cupboard's order, and no move can hand a note
+// to another glass.
+pub fn Lines.new(pieces: [Piece], tune: Tune) -> Lines {
+  require tabletop.can_lay(pieces)
+  claim terminates
+  claim never panics
+  claim result.pieces == pieces and result.notes == tune.notes()
+  claim every i, note in result.notes {
+    (result.holders[i] is not none)
+      == served(glassware(cupboard.in_order(pieces)), result.notes).has(note)
+  }
+
+  claim is_fair(pieces, tune, result.notes, result.holders)
+  claim skips_fewest(pieces, tune, result.notes, result.holders)
+  claim takes_least_water(pieces, result.notes, result.holders)
+
+  (ordered, notes) = (cupboard.in_order(pieces), tune.notes())
+  (chosen, places) = serve(glasses_of(ordered), notes)
+  holders = notes.map(note => chosen.find(note).map(i => ordered[places[i]]))
+  proof serving_makes_lines(pieces, ordered, tune, notes, places, holders)
+  proof fresh_lines_serve_in_turn(pieces, ordered, notes, holders)
   proof serving_in_turn_skips_fewest(pieces, tune, notes, holders)
   Lines { pieces, notes, holders }
+}
+
+pub proof fn moving_changes_no_note_or_line(before: List<Piece>, after: List<Piece>, tune: Tune) {
+  require is_permutation(before, after) and tabletop.can_lay(before) and tabletop.can_lay(after)
+  claim Lines(before, tune).holders == Lines(after, tune).holders
+
+  filter_same(Piece.all, piece => before.has(piece), piece => after.has(piece))
+  prove cupboard.in_order(before) == cupboard.in_order(after)
 }
 
 // The lines once the table has `pieces` on it. A glass that stays keeps its note, unless that would
@@ -148,6 +196,7 @@ pub fn Lines.kept_on(self, pieces: [Piece]) -> Lines {
 }
 
 pub fn Lines.plan(self) -> Plan {
+  claim terminates
   claim never panics
   claim are_sound(glassware(@pieces), result.parts)
   claim is_permutation(result.notes() + result.left_out, @notes)
@@ -185,9 +234,25 @@ pub fn Lines.plan(self) -> Plan {
     }
   }
 
-  Plan.from_parts(parts, left_out)
+  Plan(parts, left_out)
 }
 
+// Each of the tune's notes either has one glass or is left out, and no other note is in the plan.
+pub proof fn the_plan_accounts_for_the_tune(lines: Lines, tune: Tune) {
+  require lines.notes == tune.notes()
+  claim if lines.plan() returns plan {
+    every note: Note {
+      (plan.notes() + plan.left_out).count(other => other == note)
+        == min(tune.times_played(note), 1)
+    }
+  }
+
+  if lines.plan() returns plan {
+    every_note_is_accounted_for(tune, lines.notes, plan.notes() + plan.left_out)
+  }
+}
+
+// So a key or a table that the page offers never brings another warning.
 pub proof fn warns_just_when_the_tune_does_not_fit(lines: Lines) {
   claim (lines.plan().trouble(glasses_of(lines.pieces)) is none)
     == is_playable(glassware(lines.pieces), lines.notes)

@@ -1,8 +1,27 @@
 import random
+import ./songbook { songs }
 import ./tabletop { toggled }
 
 fn toggle(edit lines: Lines, piece: Piece) {
   lines = lines.kept_on(toggled(lines.pieces, piece) else panic("the table is at its limit"))
+}
+
+test "a note that takes the same water in two glasses stays with one of them" {
+  high_c = tune.parse("", "C6")
+  expect Lines([:rose_cordial, :plum_sherry], high_c).plan().part_at(0)?.line == 84
+  expect Lines([:plum_sherry, :rose_cordial], high_c).plan().part_at(1)?.line == 84
+}
+
+test "a table of nine is planned just as it stands" (setting: cupboard.Setting) {
+  pieces = cupboard.ready_made(setting)
+  for song in songs {
+    plan = Lines(pieces, song).plan()
+    (chosen, places) = serve(glasses_of(pieces), song.notes())
+    expect plan.parts.map(part => part.note) == chosen
+    expect plan.parts.map(part => part.place) == places
+    expect plan.drops == drops_needed(glasses_of(pieces), chosen, places)
+    expect plan.left_out == song.notes().filter(note => not chosen.has(note))
+  }
 }
 
 test "a glass that comes out takes the most played note that has none, and the first in a tie" {

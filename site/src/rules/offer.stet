@@ -1,7 +1,8 @@
 // The table that the page offers to lay for a tune.
-import ./arrangement { carried, carries_over, lined_up, plan_for }
+import ./arrangement { lined_up }
 import ./assignment { assign, drops_needed, is_assignment }
 import ./cupboard { Piece, are_different, glasses_of, glassware }
+import ./lines { Lines }
 import ./pitch { Note }
 import ./plan { is_playable, is_preferred, nearest_shift }
 import ./tabletop { is_allowed, max_glasses }
@@ -77,7 +78,7 @@ fn best_table(tune: Tune) -> List<Piece> {
   notes = tune.notes()
   places = assign(glasses_of(Piece.all), notes) else panic("the tune doesn't fit")
   pieces = places.map(place => Piece.all[place])
-  row = lined_up(pieces, plan_for(pieces, tune))
+  row = lined_up(pieces, Lines(pieces, tune).plan())
   proof the_cupboards_best_makes_the_best_table(notes, places, row)
   row
 }

@@ -1,4 +1,3 @@
-import ./plan { Plan }
 import ./pitch
 
 test "the offer is in the nearest key to the present one, which needn't be the written one" {
@@ -17,7 +16,7 @@ fn least_drops(tune: Tune) -> Int? {
   var found = List<Int>()
   for i, first in Piece.all {
     for second in Piece.all[..i] {
-      plan = Plan(glasses_of([first, second]), tune.notes())
+      plan = Lines([first, second], tune).plan()
       if plan.left_out.is_empty() { found.push(plan.drops) }
     }
   }
@@ -35,7 +34,7 @@ test "the offer for two notes agrees with trying every pair of glasses in every 
     expect offer?.shift == keys.min_by(shift => ((shift - from).abs(), shift))
     if offer is some(it) {
       moved = pair.transposed(it.shift)
-      expect it.pieces.size == 2 and least_drops(moved) == plan_for(it.pieces, moved).drops
+      expect it.pieces.size == 2 and least_drops(moved) == Lines(it.pieces, moved).plan().drops
     }
   }
 }

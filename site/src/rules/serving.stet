@@ -1,8 +1,40 @@
-// Which notes get a glass when they can't all have one. Nothing here runs: it's the rule that a
-// plan is proved to follow.
-import ./assignment { is_assignment }
+// Which notes get a glass when they can't all have one.
+import ./assignment { assign, drops_needed, is_assignment }
 import ./glass { Glass }
 import ./pitch { Note }
+
+part proofs/serving
+
+// Gives the notes that are served, and the assignment of them that takes the least water.
+pub fn serve(glasses: [Glass], notes: [Note]) -> (List<Note>, List<Int>) {
+  claim terminates
+  claim never panics
+  claim result.0 == served(glasses, notes) and is_thriftiest(glasses, result.0, result.1)
+  claim if can_be_assigned(glasses, notes) { result.0 == notes }
+
+  if assign(glasses, notes) is some(places) {
+    proof all_are_served(glasses, notes, places)
+    return (notes, places)
+  }
+
+  var chosen = List<Note>(), places = List<Int>()
+  for at, note in notes {
+    invariant chosen == served(glasses, notes[..at]) and is_thriftiest(glasses, chosen, places)
+
+    chosen.push(note)
+    if assign(glasses, chosen) is some(found) { places = found } else { _ = chosen.pop() }
+  }
+
+  (chosen, places)
+}
+
+pub spec fn is_thriftiest(glasses: [Glass], notes: [Note], places: [Int]) -> Bool {
+  is_assignment(glasses, notes, places) and every other: List<Int> {
+    if is_assignment(glasses, notes, other) {
+      drops_needed(glasses, notes, places) <= drops_needed(glasses, notes, other)
+    }
+  }
+}
 
 pub spec fn can_be_assigned(glasses: [Glass], notes: [Note]) -> Bool {
   any places: List<Int> { is_assignment(glasses, notes, places) }
@@ -17,70 +49,4 @@ pub spec fn served(glasses: [Glass], notes: [Note]) -> [Note] {
   last = notes.last() else return []
   earlier = served(glasses, notes[..notes.size - 1])
   if can_be_assigned(glasses, earlier + [last]) { earlier + [last] } else { earlier }
-}
-
-pub proof fn all_are_served(glasses: [Glass], notes: [Note], places: [Int]) {
-  require glasses.size <= Size.max_items() and notes.size <= Size.max_items()
-  require is_assignment(glasses, notes, places)
-  claim served(glasses, notes) == notes
-
-  if notes.size > 0 {
-    all_are_served(glasses, notes[..notes.size - 1], places[..notes.size - 1])
-  }
-}
-
-proof fn later_notes_change_nothing(glasses: [Glass], notes: [Note], at: Int) {
-  require 0 <= at <= notes.size
-
-  spec first = served(glasses, notes[..at])
-  claim first.size <= served(glasses, notes).size
-  claim every i, note in first { served(glasses, notes)[i] == note }
-
-  if at < notes.size {
-    later_notes_change_nothing(glasses, notes[..notes.size - 1], at)
-  }
-}
-
-// A note goes without only if it can't be assigned along with those that were served before it.
-pub proof fn had_its_turn(glasses: [Glass], notes: [Note], at: Int) {
-  require 0 <= at < notes.size and not served(glasses, notes).has(notes[at])
-  claim not can_be_assigned(glasses, served(glasses, notes[..at]) + [notes[at]])
-  claim every note in served(glasses, notes[..at]) { served(glasses, notes).has(note) }
-}
-
-pub proof fn none_is_served_twice(glasses: [Glass], notes: [Note]) {
-  require notes.all_distinct(note => note)
-  claim served(glasses, notes).all_distinct(note => note)
-
-  if notes.size > 0 { none_is_served_twice(glasses, notes[..notes.size - 1]) }
-}
-
-// However the served notes are assigned, a glass that reaches an unserved one has gone to a note
-// that came before it.
-pub proof fn lost_to_an_earlier_note(
-  glasses: [Glass],
-  notes: [Note],
-  places: [Int],
-  at: Int,
-  place: Int,
-) {
-  require glasses.size <= Size.max_items() and notes.size <= Size.max_items()
-  require is_assignment(glasses, served(glasses, notes), places)
-  require 0 <= at < notes.size and not served(glasses, notes).has(notes[at])
-  require 0 <= place < glasses.size and glasses[place].reaches(notes[at])
-  claim any i in 0..places.size {
-    places[i] == place and notes[..at].has(served(glasses, notes)[i])
-  }
-
-  later_notes_change_nothing(glasses, notes, at + 1)
-  earlier = served(glasses, notes[..at])
-  taken = places[..earlier.size]
-
-  // If the earlier notes had left that glass free, this one could have had it.
-  prove if not taken.has(place) {
-    is_assignment(glasses, earlier + [notes[at]], taken + [place])
-  }
-
-  // But then it would have been served.
-  prove not can_be_assigned(glasses, earlier + [notes[at]])
 }

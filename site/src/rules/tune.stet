@@ -98,6 +98,16 @@ pub fn Tune.notes(self) -> List<Note> {
   notes.sorted_by(note => -@steps.count(step => step.note == note))
 }
 
+// This is what `Tune.notes` claims.
+pub spec fn are_ranked(tune: Tune, notes: [Note]) -> Bool {
+  (every note: Note { notes.has(note) == (tune.times_played(note) > 0) })
+    and every i, note in notes {
+      every earlier in 0..i {
+        notes[earlier] != note and tune.times_played(notes[earlier]) >= tune.times_played(note)
+      }
+    }
+}
+
 pub fn Written.transposed(self, shift: Shift) -> Tune {
   claim never panics
   claim result.title == @title and result.steps.size == @steps.size

@@ -1,4 +1,5 @@
 import ./cupboard { Setting }
+import ./lines { Lines }
 import ./songbook { songs }
 
 type SmallShift = Int where -6 <= it <= 6
@@ -9,10 +10,10 @@ test "wherever the water is, the errands bring every glass to its line if there'
   song: u8,
   pours: [u8; 9],
 ) {
-  glasses = cupboard.glasses_of(cupboard.ready_made(setting))
+  pieces = cupboard.ready_made(setting)
   tune = songs[Int(song) % songs.size].transposed(shift)
-  plan = Plan(glasses, tune.notes())
-  var water = Water(glasses)
+  plan = Lines(pieces, tune).plan()
+  var water = Water(cupboard.glasses_of(pieces))
   for place, drops in pours { _ = water.pour(place, drops) }
   before = copy water
 

@@ -23,44 +23,10 @@ proof fn an_assignment_makes_holders(pieces: [Piece], notes: [Note], places: [In
     == water_in(notes, holders_at(pieces, places))
 }
 
-proof fn a_fresh_plan_makes_lines(
-  pieces: [Piece],
-  plan: Plan,
-  tune: Tune,
-  notes: [Note],
-  holders: [Piece?],
-) {
-  require max(pieces.size, notes.size) <= Size.max_items() and are_different(pieces)
-  require arrangement.is_best(glassware(pieces), plan, notes)
-    and is_fair(glassware(pieces), plan, tune)
-  require accounts_for(plan, tune) and are_ranked(tune, notes)
-  require holders.size == notes.size and every i, note in notes {
-    holders[i] == plan.part_for(note).map(part => pieces[part.place])
-  }
-
-  claim are_held(pieces, notes, holders)
-  claim wastes_no_glass(pieces, notes, holders)
-  claim spoils_nothing(pieces, notes, holders)
-
-  prove every note in notes { plan.notes().has(note) or plan.left_out.has(note) }
-  prove every note: Note { plan.notes().count(other => other == note) <= 1 }
-  prove every i in 0..plan.parts.size {
-    every earlier in 0..i { plan.notes()[earlier] != plan.notes()[i] }
-  }
-
-  prove every note in plan.notes() { notes.has(note) }
-  prove every part in plan.parts { holders.has(pieces[part.place]) }
-  prove if plan.notes() == notes {
-    every i, part in plan.parts { line_of(holders[i], notes[i]) == part.line }
-  }
-
-  prove if plan.notes() == notes { water_in(notes, holders) == plan.drops }
-  prove every other: List<Piece?> {
-    if is_whole(pieces, notes, other) {
-      plan.notes() == notes and plan.drops <= water_in(notes, other)
-    }
-  } by {
-    holders_make_an_assignment(pieces, notes, other)
+proof fn every_note_is_accounted_for(tune: Tune, notes: [Note], listed: [Note]) {
+  require are_ranked(tune, notes) and is_permutation(listed, notes)
+  claim every note: Note {
+    listed.count(other => other == note) == min(tune.times_played(note), 1)
   }
 }
 

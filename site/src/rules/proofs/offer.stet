@@ -1,5 +1,20 @@
 part of offer
 
+// Where the glasses that are at `places` in `from` stand in `to`.
+spec fn carried(from: [Piece], to: [Piece], places: [Int]) -> [Int] {
+  places.map(place => to.find(from[place]) else -1)
+}
+
+// An assignment is as good on any table that has the glasses that it uses.
+proof fn carries_over(from: [Piece], to: [Piece], notes: [Note], places: [Int]) {
+  require max(max(from.size, to.size), notes.size) <= Size.max_items()
+  require are_different(from) and is_assignment(glassware(from), notes, places)
+  require every place in places { to.has(from[place]) }
+  claim is_assignment(glassware(to), notes, carried(from, to, places))
+  claim drops_needed(glassware(to), notes, carried(from, to, places))
+    == drops_needed(glassware(from), notes, places)
+}
+
 // Different numbers that are all in `pool` can't outnumber it.
 proof fn pigeonhole(numbers: [Int], pool: [Int]) {
   require every i, number in numbers {

@@ -13,17 +13,19 @@ spec fn serves_in_turn(pieces: [Piece], notes: [Note], holders: [Piece?]) -> Boo
   }
 }
 
-proof fn a_fresh_plan_serves_in_turn(
+proof fn fresh_lines_serve_in_turn(
   pieces: [Piece],
   ordered: [Piece],
-  plan: Plan,
   notes: [Note],
   holders: [Piece?],
 ) {
   require max(ordered.size, notes.size) <= Size.max_items() and notes.all_distinct(note => note)
   require every piece in pieces { ordered.has(piece) }
-  require plan.notes() == served(glassware(ordered), notes) and holders.size == notes.size
-  require every i, note in notes { (holders[i] is not none) == plan.notes().has(note) }
+  require holders.size == notes.size
+  require every i, note in notes {
+    (holders[i] is not none) == served(glassware(ordered), notes).has(note)
+  }
+
   claim serves_in_turn(pieces, notes, holders)
 
   prove every other: List<Piece?> {
