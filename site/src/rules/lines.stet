@@ -286,15 +286,23 @@ pub fn Lines.are_worth_redrawing(self, tune: Tune) -> Bool {
   claim if result { @plan().trouble(glasses_of(@pieces)) is not none }
 
   faults = @faults(tune)
-  faults != (0, false) and Lines(@pieces, tune).faults(tune) < faults
+  faults != faultless and Lines(@pieces, tune).faults(tune) < faults
 }
 
-// How many notes are skipped, counting every repeat, and whether the water falls short.
-fn Lines.faults(self, tune: Tune) -> (Int, Bool) {
-  claim result == (skipped(tune, @notes, @holders), water_in(@notes, @holders) > 750)
+// `skips` counts every repeat. It comes first, so it outweighs the water when these are compared.
+data Faults { skips: Int, lacks_water: Bool }
+Faults is Ordered
 
-  skips = tune.steps.count(step => @notes.find(step.note) is some(i) and @holders[i] is none)
-  (skips, drops_for(@notes, @holders) > total_drops)
+const faultless = Faults { skips: 0, lacks_water: false }
+
+fn Lines.faults(self, tune: Tune) -> Faults {
+  claim result.skips == skipped(tune, @notes, @holders)
+  claim result.lacks_water == (water_in(@notes, @holders) > 750)
+
+  Faults {
+    skips: tune.steps.count(step => @notes.find(step.note) is some(i) and @holders[i] is none),
+    lacks_water: drops_for(@notes, @holders) > total_drops,
+  }
 }
 
 fn still_out(pieces: [Piece], holder: Piece?) -> Piece? {

@@ -58,8 +58,8 @@ pub spec fn are_sound(glasses: [Glass], parts: [Part]) -> Bool {
 // Every reason why the whole tune can't be played by this plan, or none if it can.
 pub fn Plan.trouble(self, glasses: [Glass]) -> Trouble? {
   claim never panics
-  claim (result is none) == (@left_out.is_empty() and @drops <= total_drops)
-  claim if result is some(trouble) { trouble.lacks_water == (@drops > total_drops) }
+  claim (result is none) == (@left_out.is_empty() and @drops <= 750)
+  claim if result is some(trouble) { trouble.lacks_water == (@drops > 750) }
   claim if result is some(trouble) {
     every note: Note {
       trouble.out_of_reach.has(note) == (@left_out.has(note) and not is_in_reach(glasses, note))
@@ -119,7 +119,7 @@ fn nearest_first(from: Shift) -> List<Shift> {
 // There are glasses for all the notes, and water for all their lines.
 pub spec fn is_playable(glasses: [Glass], notes: [Note]) -> Bool {
   any places: List<Int> {
-    is_assignment(glasses, notes, places) and drops_needed(glasses, notes, places) <= total_drops
+    is_assignment(glasses, notes, places) and drops_needed(glasses, notes, places) <= 750
   }
 }
 

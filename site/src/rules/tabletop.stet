@@ -1,6 +1,6 @@
 // The glasses that are out of the cupboard, from left to right, and the water in them.
 import ./cupboard { Piece, Setting, are_different, glasses_of }
-import ./water { Water, total_drops }
+import ./water { Water }
 
 part proofs/tabletop
 
@@ -50,7 +50,7 @@ pub fn Tabletop.lay(edit self, pieces: [Piece]) {
   var water = Water(glasses_of(pieces))
   for place, piece in pieces {
     invariant water.glasses == glasses_of(pieces)
-    invariant water.jug == total_drops - pieces[..place].sum(it => held(@pieces, @water.levels, it))
+    invariant water.jug == 750 - pieces[..place].sum(it => held(@pieces, @water.levels, it))
     invariant every at, it in pieces {
       water.levels[at] == if at < place { held(@pieces, @water.levels, it) } else { 0 }
     }

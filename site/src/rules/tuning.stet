@@ -1,6 +1,6 @@
 // The order in which to pour, so that one jug brings every glass to its line.
 import ./plan { Part, Plan, are_sound }
-import ./water { Water, total_drops }
+import ./water { Water }
 
 part proofs/tuning
 
@@ -11,7 +11,7 @@ pub data Errand { place: Int, drops: Int }
 pub fn next_errand(water: Water, plan: Plan) -> Errand? {
   spec is_sound = are_sound(water.glasses, plan.parts)
   claim if is_sound and result is some(errand) { is_useful(water, plan, errand) }
-  claim if is_sound and plan.drops <= total_drops {
+  claim if is_sound and plan.drops <= 750 {
     (result is none) == every part in plan.parts { water.levels[part.place] == part.line }
   }
 

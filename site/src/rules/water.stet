@@ -1,6 +1,7 @@
 // The water on the table, which only ever moves between the jug and the glasses.
 import ./glass { Glass }
 
+// The code uses this name, and the claims all say 750, so that a slip here can't change both.
 pub const total_drops = 750
 
 // Other files can't write these fields, so the claims hold whatever the page does.
@@ -9,13 +10,13 @@ pub type Water {
   pub readonly levels: List<Int>,
   pub readonly jug: Int,
 }
-  claim @jug + @levels.sum() == total_drops
+  claim @jug + @levels.sum() == 750
   claim @jug >= 0
   claim @levels.size == @glasses.size
   claim every place in 0..@levels.size { 0 <= @levels[place] <= @glasses[place].capacity }
 
 pub fn Water.new(take glasses: List<Glass>) -> Water {
-  claim result.jug == total_drops
+  claim result.jug == 750
   claim result.glasses == old glasses
 
   Water { levels: List.filled(glasses.size, 0), glasses, jug: total_drops }

@@ -9,7 +9,7 @@ proof fn there_is_too_little_water(water: Water, plan: Plan) {
 
   require every part in plan.parts { water.levels[part.place] <= part.line }
   require any part in plan.parts { water.levels[part.place] < part.line }
-  claim plan.drops > total_drops
+  claim plan.drops > 750
 
   lines_hold_more(water.levels, plan.parts)
 }
