@@ -7,5 +7,6 @@
 @import "./styles/score.css";
 @import "./styles/cupboard.css";
 @import "./styles/small_screens.css";
+@import "./styles/reduced_motion.css";
 
 @palette { color: #e9b45f; gray: warm }

@@ -122,8 +122,12 @@
     padding-top: calc((1 - var(--height)) * 1.3rem);
   }
 
-  /* The jug would leave the screen if it came from the right. */
-  .ends-row .tipped-jug { scale: -1 1; }
+  /* At the end of a row, the jug would leave the screen if it came from the right. So it's
+     mirrored where no places are left in the row. */
+  .tipped-jug {
+    --places-left: mod(-1 - var(--place), var(--columns));
+    scale: min(2 * var(--places-left) - 1, 1) 1;
+  }
 
   .finger-bowl {
     flex-direction: column;
@@ -152,9 +156,9 @@
     width: calc((100% - 0.5rem) * var(--columns) / 3);
   }
 
+  /* This is the tabletop. With up to five rows, and large text, the page can be longer than the
+     two screens that table.css gives it. */
   #glass-1::before { height: 200rem; }
-  .ends-row .tipped-jug { scale: none; }
-  .place:nth-child(3n of .place) .tipped-jug { scale: -1 1; }
 }
 
 @container (max-width: 7.6rem) {
@@ -173,11 +177,4 @@
   .pour-row { padding-inline: 0.1rem; }
   .pour { width: 30cqw; min-width: 0; min-height: 0; }
   .move { --inset: 0; }
-}
-
-@media (prefers-reduced-motion: reduce) {
-  .room * {
-    animation: none !important;
-    scroll-behavior: auto;
-  }
 }

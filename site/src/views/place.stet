@@ -38,7 +38,6 @@ view Place(place: Int, piece: Piece) {
 
   <div
     class="place"
-    class.ends-row={(place + 1) % @across == 0}
     id="glass-{place + 1}"
     role="group"
     aria-label={piece.label}
