@@ -57,9 +57,9 @@ proof fn serving_makes_lines(
 
   serving.none_is_served_twice(glasses, notes)
   prove every i, note in chosen { chosen.find(note) == i }
-  prove every i, note in chosen { holder_of(note, notes, holders) == ordered[places[i]] }
   prove holders_of(chosen, notes, holders) == holders_at(ordered, places)
-  prove are_held(ordered, notes, holders)
+
+  // A glass that reaches an unserved note went to an earlier one, which is played no less.
   prove every at, note in notes {
     every place, piece in ordered {
       if holders[at] is none and piece.glass().reaches(note) {
@@ -70,6 +70,7 @@ proof fn serving_makes_lines(
     serving.lost_to_an_earlier_note(glasses, notes, places, at, place)
   }
 
+  // Any other way to hold the same notes is an assignment of them, so it takes no less water.
   only_served_notes_take_water(ordered, notes, holders)
   an_assignment_makes_holders(ordered, chosen, places)
   prove every other: List<Piece?> {
@@ -81,6 +82,7 @@ proof fn serving_makes_lines(
     holders_make_an_assignment(ordered, chosen, holders_of(chosen, notes, other))
   }
 
+  // If every note can have a glass, then every note is served.
   prove every other: List<Piece?> {
     if is_whole(pieces, notes, other) {
       not holders.has(none) and hold_the_same_notes(holders, other)

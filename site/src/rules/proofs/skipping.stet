@@ -101,8 +101,10 @@ proof fn no_way_holds_more(
   if held(other, end).first_where(i => not ours.has(other[i])) is some(at) {
     closer = ours.with_item_at(at, other[at])
 
-    // `closer` shows that this note could have had a glass in its turn, so it got one.
+    // `closer` shows that this note could have had a glass in its turn.
     prove are_held(pieces, notes, closer)
+
+    // So it got one.
     prove holders[at] is not none
     count_differs_at(range_list(0, end), at, i => closer[i] != other[i], i => ours[i] != other[i])
     no_way_holds_more(pieces, notes, holders, closer, other, end)
