@@ -1,7 +1,24 @@
 import test_tabs { css, open_tab, role, wait }
-import ./helpers { drops, hold_key, in_glasses, on_glass, pour_to_lines, tally }
+import ./helpers {
+  QuietSpeaker, advice, drops, hold_key, in_glasses, on_glass, pour_to_lines, tally,
+}
+import ./sound/speaker { Speaker }
 
 with test_tabs
+
+test "the first tune in README.md plays as it says" with Speaker = QuietSpeaker {} {
+  tab = open_tab("/")
+  tab.click("Write a tune")
+  tab.type("Notes", "E D C D | E E E-")
+  expect tab.is_visible("That’s 7 notes, for 3 glasses.")
+  tab.click("Draw the lines")
+  expect tab.texts(css(".bead b")).join(", ") == "4, 3, 2, 3, 4, 4, 4"
+  pour_to_lines(tab)
+  expect tab.texts(css(".task"))[1..4] == ["in tune", "in tune", "in tune"]
+  for key in ["4", "3", "2", "3"] { hold_key(tab, key, 1s) }
+  hold_key(tab, "4", 2s)
+  expect advice(tab) == "Bravo! You played the whole tune."
+}
 
 test "dinner has left nine glasses a quarter full" {
   tab = open_tab("/")
