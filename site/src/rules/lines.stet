@@ -1,7 +1,7 @@
 // Which glass has which note: the lines that she sees, which outlast a visit to the cupboard.
 //
 // `Lines.holders` is the real record. It names each glass, so it stays true as they move. Two other
-// shapes lie on either side of it, and neither is ever stored:
+// shapes lie on either side of it, and no var holds either:
 // - A search answers with an assignment, which is a list of places. It works on any row of glasses,
 //   so the same one also tries other keys and the whole cupboard.
 // - `Lines.plan` gives a Plan, since the water, the keys and the page all know a glass by its

@@ -1,4 +1,5 @@
-// The presses that change the table or redraw its lines, and what each of them interrupts.
+// The presses that change the table or redraw its lines, and what each of them interrupts. A change
+// of key isn't among them, since planning.stet draws the lines afresh whenever the tune differs.
 import ../rules/arrangement { Side, lined_up, moved }
 import ../rules/cupboard { Piece }
 import ../rules/offer { Offer }
