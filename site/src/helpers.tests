@@ -10,9 +10,8 @@ pub data QuietSpeaker { holds_back: Bool = false }
 pub QuietSpeaker is Speaker {
   fn wake(self) {}
 
-  // It never changes its mind, so there's no use in waiting.
   fn wait_until(self, is_held_back: Bool) -> Speaker.wait_until {
-    if is_held_back == @holds_back { :ok } else { :timed_out }
+    if is_held_back == @holds_back { :it_is } else { :never_will_be }
   }
 
   fn sing(self, _piece: Piece, _pan: F64, _hertz: F64, _tone: F64, _squeak: F64) {}

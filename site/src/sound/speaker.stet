@@ -6,8 +6,8 @@ pub port Speaker {
   wake()
 
   // Waits until the sound is held back, or until it isn't. It's held back while it has been asked
-  // for, and the browser isn't playing it.
-  wait_until(is_held_back: Bool) within forever
+  // for, and the browser isn't playing it. A speaker that knows that it never will be says so.
+  wait_until(is_held_back: Bool) within forever -> it_is | never_will_be
 
   // Sets how a glass sounds now. It fades by itself unless this is called again soon. `pan` goes
   // from -1 at the left to 1 at the right.

@@ -14,8 +14,9 @@ pub WebSpeaker is Speaker {
   fn wake(self) { start() }
 
   fn wait_until(self, is_held_back: Bool) -> Speaker.wait_until {
+    if is_held_back and not window.supports("AudioContext") { return :never_will_be }
     await follow_the_browser(is_held_back)
-    :ok
+    :it_is
   }
 
   fn sing(self, piece: Piece, pan: F64, hertz: F64, tone: F64, squeak: F64) {

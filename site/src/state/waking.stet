@@ -32,5 +32,5 @@ task ask_before_her_first_touch {
 
 // A browser may also take the sound away again, as for a phone call.
 task follow_the_speaker {
-  while await Speaker.wait_until(not @is_held_back) is :ok { @is_held_back = not @is_held_back }
+  while await Speaker.wait_until(not @is_held_back) is :it_is { @is_held_back = not @is_held_back }
 }
